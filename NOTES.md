@@ -1,0 +1,21 @@
+# Notes
+
+## Open questions
+SPEC.md is a short brief, so these were decided here.
+- May a soldier attack a nest that the rival keeps? No. The brief names only your own doors and
+  empty twigs, so the colonies meet only at empty twigs.
+- May two heads overlap, and so fill a hole that's narrower than their sum? No. "The right fit" is
+  read as exact, and such a pair is refused like a head that's too wide.
+- Who gets a twig that both colonies fill? A pair beats a lone head, and of two pairs the one with
+  the widest head wins. Otherwise nobody does.
+
+## Rules that must always hold
+1. Each soldier is at exactly one doorway each night.
+2. A door holds, and a twig is taken, only if the heads there fill its width exactly. A door of my
+   own that I fill always holds.
+3. The computer commits before it sees my plan, and nothing that I type changes what it committed to.
+4. Nobody, the computer included, puts a head in a hole that's too narrow for it.
+5. The computer plays strong plans, and mixes among them so that I can't count on one.
+6. Each dawn shows both plans as they were played, and a colony scores just the brood behind the
+   doors that it held or took, by the same rules for both.
+7. I always have a legal plan, and a line that's refused costs me nothing.
