@@ -1,0 +1,69 @@
+// The branch that the two colonies share: its doors, and who keeps each one.
+import random
+
+pub const letter_count = 26
+pub const night_count = 5
+pub const max_width = 9
+
+// Three homes for each colony, and four fresh twigs on each of five nights, use up the alphabet.
+const homes_each = 3
+const twigs_per_night = 4
+
+// A door's place in the alphabet, where A is 0.
+pub type Letter = Int where 0 <= it < letter_count
+pub type Night = Int where 1 <= it <= night_count
+pub type Width = Int where 1 <= it <= max_width
+pub type Brood = Int where 1 <= it <= 9
+
+pub type Side = player | rival
+
+pub fn Side.other(self) -> Side {
+  match self {
+    :player => :rival
+    :rival => :player
+  }
+}
+
+// A door with no keeper is an empty twig's.
+pub data Door { width: Width, brood: Brood, keeper: Side? = none }
+
+// A colony may stand at its own doors and at empty twigs.
+pub fn Door.is_open_to(self, side: Side) -> Bool { @keeper is none or @keeper == side }
+
+// The homes are 5, 7 and 9 wide, so that six soldiers can always fill them as 1+4, 2+5 and 3+6.
+pub table home_door(letter: Letter) -> Door? {
+  0    => Door { width: 5, brood: 3, keeper: :player }
+  1    => Door { width: 7, brood: 5, keeper: :player }
+  2    => Door { width: 9, brood: 6, keeper: :player }
+  23   => Door { width: 5, brood: 3, keeper: :rival }
+  24   => Door { width: 7, brood: 5, keeper: :rival }
+  25   => Door { width: 9, brood: 6, keeper: :rival }
+  else => none
+}
+
+pub fn is_home(letter: Letter) -> Bool { home_door(letter) is not none }
+
+// Homes never change, so only the twigs are stored.
+pub data Branch { twigs: [Door?; letter_count] = [none; letter_count] }
+
+pub fn Branch.door(self, letter: Letter) -> Door? { home_door(letter) else @twigs[letter] }
+
+// Lists the doors that are on the branch, in the order of their letters.
+pub fn Branch.doors(self) -> List<(Letter, Door)> {
+  var doors = List<(Letter, Door)>()
+  for letter in 0..letter_count {
+    if @door(letter) is some(door) { doors.push((letter, door)) }
+  }
+
+  doors
+}
+
+// Adds the night's empty twigs. Their widths all differ, and later nights have room for more brood.
+pub fn Branch.add_twigs(edit self, night: Night, edit rng: random.Rng) {
+  var widths: [Width; 5] = [4, 5, 6, 7, 8]
+  rng.shuffle(edit widths)
+  first = homes_each + (night - 1) * twigs_per_night
+  for index in 0..twigs_per_night {
+    @twigs[first + index] = Door { width: widths[index], brood: rng.between(3, 6) + night / 2 }
+  }
+}

@@ -1,0 +1,20 @@
+test "the colonies start with the same homes, and nothing else" {
+  doors = Branch {}.doors()
+  expect doors.map(((letter, _)) => letter) == [0, 1, 2, 23, 24, 25]
+  for index in 0..3 {
+    expect doors[index].1.keeper == :player
+    expect doors[index + 3].1 == Door { ..doors[index].1, keeper: :rival }
+  }
+}
+
+test "each night adds four empty twigs of different widths, under new letters" (seed: u32) {
+  var branch = Branch {}, rng = random.new(seed)
+  for night in 1..=night_count {
+    before = branch.doors()
+    branch.add_twigs(night, edit rng)
+    added = branch.doors().filter(entry => not before.has(entry))
+    expect branch.doors().size == before.size + 4
+    expect Set.of(added.map(((_, door)) => door.width)).size == 4
+    expect added.all(((_, door)) => door.keeper is none and 4 <= door.width <= 8)
+  }
+}
