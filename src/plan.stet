@@ -1,0 +1,148 @@
+// Where a colony's soldiers stand, and the rules for where they may.
+import ./branch { Branch, Door, Letter, Side, letter_count }
+
+pub const soldier_count = 6
+
+// A soldier is known by the width of its head. Each colony has one of each.
+pub type Soldier = Int where 1 <= it <= soldier_count
+
+// Each soldier has one post, so none can be at two doorways. A soldier with none is still waiting.
+pub data Plan { posts: [Letter?; soldier_count] = [none; soldier_count] }
+
+pub fn Plan.post_of(self, soldier: Soldier) -> Letter? { @posts[soldier - 1] }
+
+// Lists the soldiers at a doorway, narrowest first. With none, it lists those that are waiting.
+pub fn Plan.soldiers_at(self, post: Letter?) -> List<Soldier> {
+  var soldiers = List<Soldier>()
+  for soldier in 1..=soldier_count {
+    if @post_of(soldier) == post { soldiers.push(soldier) }
+  }
+
+  soldiers
+}
+
+// One colony's heads in one doorway.
+pub data Heads { count: Int = 0, width: Int = 0, widest: Int = 0 }
+
+spec fn Plan.one_if_at(self, soldier: Soldier, letter: Letter) -> Int {
+  if @post_of(soldier) == letter { 1 } else { 0 }
+}
+
+// These two are written out for all six soldiers, so that proofs about them need no induction.
+pub spec fn Plan.count_at(self, letter: Letter) -> Int {
+  @one_if_at(1, letter)
+    + @one_if_at(2, letter)
+    + @one_if_at(3, letter)
+    + @one_if_at(4, letter)
+    + @one_if_at(5, letter)
+    + @one_if_at(6, letter)
+}
+
+pub spec fn Plan.width_at(self, letter: Letter) -> Int {
+  @one_if_at(1, letter)
+    + 2 * @one_if_at(2, letter)
+    + 3 * @one_if_at(3, letter)
+    + 4 * @one_if_at(4, letter)
+    + 5 * @one_if_at(5, letter)
+    + 6 * @one_if_at(6, letter)
+}
+
+pub fn Plan.heads_at(self, letter: Letter) -> Heads {
+  claim result.count == @count_at(letter) and result.width == @width_at(letter)
+
+  var heads = Heads {}
+  for soldier in 1..soldier_count + 1 {
+    if @post_of(soldier) == letter {
+      heads = Heads { count: heads.count + 1, width: heads.width + soldier, widest: soldier }
+    }
+  }
+
+  heads
+}
+
+pub fn Heads.fill(self, door: Door) -> Bool { @width == door.width }
+
+// The heads at this doorway, if there are any, are allowed there and have room.
+pub spec fn Plan.fits_at(self, branch: Branch, side: Side, letter: Letter) -> Bool {
+  if @count_at(letter) == 0 { return true }
+  door = branch.door(letter) else return false
+  door.keeper != side.other() and @count_at(letter) <= 2 and @width_at(letter) <= door.width
+}
+
+pub spec fn Plan.fits(self, branch: Branch, side: Side) -> Bool {
+  every letter: Letter { @fits_at(branch, side, letter) }
+}
+
+// A plan that may be played: it fits, and nobody is waiting.
+pub spec fn Plan.is_legal(self, branch: Branch, side: Side) -> Bool {
+  @fits(branch, side) and every soldier: Soldier { @post_of(soldier) is not none }
+}
+
+pub type Obstacle = no_such_door | other_colony | too_many | too_wide
+
+// Says why a waiting soldier can't join this doorway, or returns none if it can.
+pub fn Plan.obstacle(
+  self,
+  branch: Branch,
+  side: Side,
+  soldier: Soldier,
+  letter: Letter,
+) -> Obstacle? {
+  claim if @fits(branch, side) and @post_of(soldier) is none {
+    (result is none) == @with_post(soldier, letter).fits(branch, side)
+  }
+
+  door = branch.door(letter) else return :no_such_door
+  if not door.is_open_to(side) { return :other_colony }
+  heads = @heads_at(letter)
+  if heads.count >= 2 { return :too_many }
+  if heads.width + soldier > door.width { return :too_wide }
+  none
+}
+
+pub fn Plan.with_post(self, soldier: Soldier, post: Letter?) -> Plan {
+  var posts = @posts
+  posts[soldier - 1] = post
+  Plan { posts }
+}
+
+// This soldier and the wider ones have posts, and the narrower ones are waiting.
+spec fn Plan.posts_just_from(self, first: Int) -> Bool {
+  every soldier: Soldier { (@post_of(soldier) is none) == (soldier < first) }
+}
+
+// Lists every legal plan. There are usually some tens of thousands.
+pub fn legal_plans(branch: Branch, side: Side) -> List<Plan> {
+  claim every plan in result { plan.is_legal(branch, side) }
+
+  var plans: List<Plan> = [Plan {}]
+
+  // The widest heads have the fewest choices, so starting with them keeps the lists short.
+  for soldier in reverse 1..soldier_count + 1 {
+    invariant every plan in plans { plan.fits(branch, side) and plan.posts_just_from(soldier) }
+
+    plans = with_soldier_posted(plans, branch, side, soldier)
+  }
+
+  plans
+}
+
+// Extends each plan in every way that has room for the soldier.
+fn with_soldier_posted(plans: [Plan], branch: Branch, side: Side, soldier: Soldier) -> List<Plan> {
+  proved require every plan in plans {
+    plan.fits(branch, side) and plan.posts_just_from(soldier + 1)
+  }
+
+  claim every plan in result { plan.fits(branch, side) and plan.posts_just_from(soldier) }
+
+  var extended = List<Plan>()
+  for plan in plans {
+    for letter in 0..letter_count {
+      if plan.obstacle(branch, side, soldier, letter) is none {
+        extended.push(plan.with_post(soldier, letter))
+      }
+    }
+  }
+
+  extended
+}
