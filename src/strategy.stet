@@ -1,0 +1,118 @@
+// The computer's play. It works from the branch alone, which both colonies can see.
+//
+// It rehearses the night many times. In each rehearsal, each colony picks its best answer to all
+// that the other has played so far (this is fictitious play). How often a plan was picked becomes
+// its chance of being played, which approaches a mix that no reply can exploit.
+import random
+import ./branch { Branch, Door, Letter, Side }
+import ./dawn { strength }
+import ./plan { Plan, legal_plans }
+
+const rehearsals = 2000
+
+// In a rehearsal, each plan gets a random bonus of less than this much brood. That lets the
+// plans that are nearly the best into the mix, and gives away about 0.4 brood a night to a perfect
+// reply. At 1, about one night in seven would have a single plan.
+const whim = 4
+
+// A plan that's picked less often than this is mostly left over from the first, blind rehearsals.
+const min_tickets = rehearsals / 50
+
+// A plan, with all that decides its score: the brood behind its own doors that hold, and how hard
+// it pushes for each empty twig.
+data Candidate { plan: Plan, brood_held: Int, strengths: List<Int> }
+
+// Of the plans that push equally hard for every twig, only one that holds the most brood matters.
+// That leaves about a hundred.
+fn candidates(branch: Branch, side: Side) -> List<Candidate> {
+  claim every candidate in result { candidate.plan.is_legal(branch, side) }
+
+  own = kept_by(branch, side)
+  twigs = kept_by(branch, none)
+  var best = Map<List<Int>, Candidate>()
+  for plan in legal_plans(branch, side) {
+    strengths = twigs.map(((letter, door)) => strength(plan.heads_at(letter), door))
+    brood_held = own.sum(((letter, door)) => {
+      if plan.heads_at(letter).fill(door) { Int(door.brood) } else { 0 }
+    })
+
+    if best.get(strengths) is some(other) and other.brood_held >= brood_held { continue }
+    best[strengths] = Candidate { plan, brood_held, strengths }
+  }
+
+  best.values()
+}
+
+fn kept_by(branch: Branch, keeper: Side?) -> List<(Letter, Door)> {
+  branch.doors().filter(((_, door)) => door.keeper == keeper)
+}
+
+// Returns how much more brood `ours` saves than `theirs`, when they're played on the same night.
+fn margin(ours: Candidate, theirs: Candidate, twigs: [(Letter, Door)]) -> Int {
+  var lead = ours.brood_held - theirs.brood_held
+  for index, (_, door) in twigs {
+    lead += door.brood * (ours.strengths[index] - theirs.strengths[index]).sign()
+  }
+
+  lead
+}
+
+// `totals` has each candidate's margins, added up over the rehearsals so far.
+fn best_answer(totals: [Int], rehearsal: Int, edit rng: random.Rng) -> Int {
+  scores = totals.map(total => total + rng.below(whim * rehearsal))
+  scores.find_max_by(score => score) else panic("staying home is always a candidate")
+}
+
+// Returns how many times each of our candidates was picked.
+fn rehearse(
+  ours: [Candidate],
+  theirs: [Candidate],
+  twigs: [(Letter, Door)],
+  edit rng: random.Rng,
+) -> List<Int> {
+  margins = ours.map(our => theirs.map(their => margin(our, their, twigs)))
+  var picks = List.filled(ours.size, 0)
+  var our_totals = List.filled(ours.size, 0), their_totals = List.filled(theirs.size, 0)
+  for rehearsal in 1..=rehearsals {
+    our_pick = best_answer(our_totals, rehearsal, edit rng)
+    picks[our_pick] += 1
+    for index, edit total in their_totals { total -= margins[our_pick][index] }
+
+    their_pick = best_answer(their_totals, rehearsal, edit rng)
+    for index, edit total in our_totals { total += margins[index][their_pick] }
+  }
+
+  picks
+}
+
+// A plan's chance of being played is its share of all the tickets in its mix.
+pub data Choice { plan: Plan, tickets: Int }
+
+// Returns a range of strong plans, with the likeliest first.
+pub fn build_mix(branch: Branch, side: Side, edit rng: random.Rng) -> List<Choice> {
+  claim every choice in result { choice.plan.is_legal(branch, side) }
+
+  ours = candidates(branch, side)
+  picks = rehearse(ours, candidates(branch, side.other()), kept_by(branch, none), edit rng)
+  most = picks.max() else panic("staying home is always a candidate")
+  var mix = List<Choice>()
+  for index, tickets in picks {
+    if tickets >= min(min_tickets, most) { mix.push(Choice { plan: ours[index].plan, tickets }) }
+  }
+
+  mix.sorted_by(choice => -choice.tickets)
+}
+
+pub fn total_tickets(mix: [Choice]) -> Int { mix.sum(choice => choice.tickets) }
+
+pub fn draw(mix: [Choice], edit rng: random.Rng) -> Choice {
+  claim mix.has(result)
+
+  var ticket = rng.below(total_tickets(mix))
+  for choice in mix {
+    if ticket < choice.tickets { return choice }
+    ticket -= choice.tickets
+  }
+
+  panic("every ticket belongs to a choice")
+}

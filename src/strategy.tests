@@ -1,0 +1,75 @@
+import ./dawn { Dawn }
+import ./helpers { branch_with, plan_of }
+
+fn first_night(seed: Int) -> Branch {
+  var made = Branch {}, rng = random.new(seed)
+  made.add_twigs(1, edit rng)
+  made
+}
+
+// This asks the game's own rules, and not the computer's shortcut, how far the rival leads.
+fn rival_lead(branch: Branch, player: Plan, rival: Plan) -> Int {
+  night = Dawn { branch, player, rival }
+  night.brood_saved(:rival) - night.brood_saved(:player)
+}
+
+fn uneven() -> Branch {
+  branch_with([
+    Door { width: 7, brood: 6, keeper: :player },
+    Door { width: 5, brood: 4, keeper: :rival },
+    Door { width: 6, brood: 7 },
+    Door { width: 5, brood: 5 },
+    Door { width: 8, brood: 6 },
+  ])
+}
+
+test "the computer scores each pair of plans as the dawn does" {
+  players = candidates(uneven(), :player)
+  for rival in candidates(uneven(), :rival) {
+    for player in players {
+      expect margin(rival, player, kept_by(uneven(), none))
+        == rival_lead(uneven(), player.plan, rival.plan)
+    }
+  }
+}
+
+test "no legal plan gains a whole brood a night against the mix, from an even start" {
+  seed = each(0..6)
+  start = first_night(seed)
+  var rng = random.new(seed)
+  mix = build_mix(start, :rival, edit rng)
+  for reply in legal_plans(start, :player) {
+    expect mix.sum(choice => choice.tickets * rival_lead(start, reply, choice.plan))
+      > -total_tickets(mix)
+  }
+}
+
+// Seed 7 has such a plan, as the strongest fits for its two richest twigs use different soldiers.
+test "first nights have a range of plans, and one is nearly certain only if nothing beats it" {
+  seed = each(0..20)
+  start = first_night(seed)
+  var rng = random.new(seed)
+  mix = build_mix(start, :rival, edit rng)
+  expect mix.size >= 2
+  if mix[0].tickets * 10 >= total_tickets(mix) * 9 {
+    expect legal_plans(start, :player).all(reply => rival_lead(start, reply, mix[0].plan) >= 0)
+  }
+}
+
+test "with nothing to seize, the computer holds all its homes" {
+  var rng = random.new(1)
+  [only] = build_mix(Branch {}, :rival, edit rng) else panic("expected one plan")
+  night = Dawn { branch: Branch {}, player: plan_of("ABCABC"), rival: only.plan }
+  expect night.brood_saved(:rival) == 14
+}
+
+test "plans are drawn in proportion to their tickets" {
+  mix = [
+    Choice { plan: plan_of("XYZXYZ"), tickets: 3 },
+    Choice { plan: plan_of("YXXZZY"), tickets: 1 },
+  ]
+
+  var rng = random.new(1)
+  draws = List.filled_by(4000, _ => draw(mix, edit rng))
+  expect 2900 < draws.count(choice => choice == mix[0]) < 3100
+}
