@@ -88,8 +88,11 @@ pub fn Plan.obstacle(
   soldier: Soldier,
   letter: Letter,
 ) -> Obstacle? {
-  claim if @fits(branch, side) and @post_of(soldier) is none {
-    (result is none) == @with_post(soldier, letter).fits(branch, side)
+  claim if @fits(branch, side) and result is none { @with_post(soldier, letter).fits(branch, side) }
+
+  // Nothing that fits is refused.
+  claim if @post_of(soldier) is none and @with_post(soldier, letter).fits(branch, side) {
+    result is none
   }
 
   door = branch.door(letter) else return :no_such_door
@@ -104,6 +107,17 @@ pub fn Plan.with_post(self, soldier: Soldier, post: Letter?) -> Plan {
   var posts = @posts
   posts[soldier - 1] = post
   Plan { posts }
+}
+
+// Calls these soldiers back from their posts.
+pub fn Plan.without(self, soldiers: [Soldier]) -> Plan {
+  claim every soldier: Soldier {
+    result.post_of(soldier) == if soldiers.has(soldier) { none } else { @post_of(soldier) }
+  }
+
+  var remaining = self
+  for soldier in soldiers { remaining = remaining.with_post(soldier, none) }
+  remaining
 }
 
 // This soldier and the wider ones have posts, and the narrower ones are waiting.

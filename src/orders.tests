@@ -1,0 +1,49 @@
+import ./branch { Door }
+import ./helpers { branch_with, letter, plan_of }
+
+// D is an empty twig, 6 wide, and E is one that's 4 wide.
+fn after(draft: Str, line: Str) -> Plan {
+  twigs = branch_with([Door { width: 6, brood: 4 }, Door { width: 4, brood: 4 }])
+  carry_out(parse(line), plan_of(draft), twigs)
+}
+
+test "orders can be written in several ways" {
+  line = each("d24 e3", "D 2+4, E 3", "d42e3", "\te3 d2 d4 ")
+  expect after("------", line) == plan_of("-DED--")
+}
+
+test "a soldier that's sent somewhere new leaves its old post" {
+  expect after("ABCABC", "d6") == plan_of("ABCABD")
+}
+
+test "soldiers join a doorway that has room, and otherwise take it over" {
+  expect after("-D----", "d4") == plan_of("-D-D--")
+  expect after("-D-D--", "d6") == plan_of("-----D")
+  expect after("CC----", "c3") == plan_of("--C---")
+}
+
+test "one line can swap soldiers without disturbing their partners" {
+  expect after("DCCD--", "d2 c1") == plan_of("CDCD--")
+}
+
+test "lines that aren't orders" {
+  line = each("d", "24", "goo", "d2 e", "d-2", "é2")
+  expect after("------", line) fails :not_understood
+}
+
+test "orders that can't be carried out" {
+  expect after("------", "d7") fails :no_such_soldier(7)
+  expect after("------", "d0") fails :no_such_soldier(0)
+  expect after("------", "d33") fails :named_twice(3)
+  expect after("------", "d2 e2") fails :named_twice(2)
+  expect after("------", "e5") fails :blocked(_, :too_wide)
+  expect after("------", "d34") fails :blocked(_, :too_wide)
+  expect after("------", "d123") fails :blocked(_, :too_many)
+  expect after("------", "x5") fails :blocked(_, :other_colony)
+  expect after("------", "a5 m1") fails :blocked(Order { letter: 12, .. }, :no_such_door)
+}
+
+test "any bytes are read or refused" (line: List<u8>) {
+  orders = parse(line) catch _ { return }
+  expect orders.all(order => not order.soldiers.is_empty())
+}
