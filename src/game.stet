@@ -1,0 +1,98 @@
+// A game from its first dusk to its last dawn. The computer's plan is private to this module, and
+// leaves it only in the report of a night that has been played.
+import random
+import ./branch { Branch, Night, Side, night_count }
+import ./dawn { Dawn }
+import ./orders { Order }
+import ./plan { Plan, Soldier }
+import ./strategy { Choice }
+
+// The brood that each colony has saved.
+pub data Score { player: Int = 0, rival: Int = 0 }
+
+data Commitment { mix: List<Choice>, choice: Choice }
+
+pub type Game {
+  seed: u64,
+  pub readonly night: Night,
+  pub readonly branch: Branch,
+  pub readonly score: Score,
+  pub readonly draft: Plan = Plan {},
+  pub readonly is_over: Bool = false,
+  commitment: Commitment,
+}
+  claim @commitment.choice.plan.is_legal(@branch, :rival)
+  claim @draft.fits(@branch, :player)
+
+pub fn Game.new(seed: u64) -> Game { dusk(seed, 1, Branch {}, Score {}) }
+
+// Begins a night. The computer commits here, before there's any draft that it could look at.
+// The twigs have random numbers of their own, so a seed gives the same ones however it's played.
+fn dusk(seed: u64, night: Night, take branch: Branch, score: Score) -> Game {
+  var twig_rng = random.stream(seed, night), rival_rng = random.stream(seed, night_count + night)
+  branch.add_twigs(night, edit twig_rng)
+  mix = strategy.build_mix(branch, :rival, edit rival_rng)
+  choice = strategy.draw(mix, edit rival_rng)
+  Game { seed, night, branch, score, commitment: Commitment { mix, choice } }
+}
+
+pub fn Game.give_orders(edit self, given: [Order]) {
+  claim identical(self, Game { ..old self, draft: @draft })
+  claim if fails { @draft == old @draft }
+
+  @draft = orders.carry_out(given, @draft, @branch)
+}
+
+pub fn Game.clear_draft(edit self) {
+  claim identical(self, Game { ..old self, draft: Plan {} })
+
+  @draft = Plan {}
+}
+
+// `score` includes this night, and `tickets` is the share of `mix` that the rival's plan had.
+pub data Report { night: Night, dawn: Dawn, score: Score, mix: List<Choice>, tickets: Int }
+
+pub data StillWaiting { soldiers: List<Soldier> }
+
+// Plays the draft against the computer's plan, and moves on to the next dusk if there is one.
+pub fn Game.play_night(edit self) -> Report {
+  require not @is_over
+
+  claim succeeds == (old @draft).is_legal(old @branch, :player)
+  claim if fails { identical(self, old self) }
+  claim if succeeds {
+    result.dawn
+      == Dawn { branch: old @branch, player: old @draft, rival: old @commitment.choice.plan }
+  }
+
+  // Every soldier of both colonies is at a doorway, and no head is too wide for its hole.
+  claim if succeeds {
+    every side: Side, soldier: Soldier {
+      result.dawn.plan_of(side).post_of(soldier) is some(letter)
+        and result.dawn.branch.door(letter) is some(door)
+        and soldier <= door.width
+    }
+  }
+
+  waiting = @draft.soldiers_at(none)
+  if not waiting.is_empty() { fail StillWaiting { soldiers: waiting } }
+
+  played = Dawn { branch: @branch, player: @draft, rival: @commitment.choice.plan }
+  @score.player += played.brood_saved(:player)
+  @score.rival += played.brood_saved(:rival)
+  report = Report {
+    night: @night,
+    dawn: played,
+    score: @score,
+    mix: @commitment.mix,
+    tickets: @commitment.choice.tickets,
+  }
+
+  if @night == night_count {
+    @is_over = true
+  } else {
+    self = dusk(@seed, @night + 1, played.next_branch(), @score)
+  }
+
+  report
+}

@@ -1,0 +1,37 @@
+import ./helpers { plan_of }
+
+fn play(edit game: Game, line: Str) -> Report {
+  game.give_orders(orders.parse(line))
+  game.play_night()
+}
+
+const stay_home = "a14 b25 c36"
+
+test "a game lasts five nights, and the score adds up" {
+  var game = Game.new(1), rival = 0
+  for night in 1..=5 {
+    expect game.night == night and not game.is_over and game.draft == Plan {}
+    report = play(edit game, stay_home)
+    rival += report.dawn.brood_saved(:rival)
+    expect report.score == Score { player: 14 * night, rival }
+    expect report.mix.has(Choice { plan: report.dawn.rival, tickets: report.tickets })
+  }
+
+  expect game.is_over
+}
+
+test "the night doesn't start while a soldier is waiting" {
+  var game = Game.new(1)
+  expect play(edit game, "a5 b34 c6") fails StillWaiting { soldiers: [1, 2] }
+  expect game.night == 1
+  expect play(edit game, "c1 d2").dawn.player == plan_of("CDBBAC")
+}
+
+test "the computer plays the same plan whatever the player does" {
+  seed = u64(each(0..4))
+  var calm = Game.new(seed), restless = Game.new(seed)
+  restless.give_orders(orders.parse("d4 e3"))
+  restless.clear_draft()
+  expect play(edit restless, "d1 e2 f3 g4 b5 c6").dawn.rival
+    == play(edit calm, stay_home).dawn.rival
+}
