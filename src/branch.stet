@@ -58,6 +58,11 @@ pub fn Branch.doors(self) -> List<(Letter, Door)> {
   doors
 }
 
+// Lists a colony's doors, or with none, the empty twigs.
+pub fn Branch.kept_by(self, keeper: Side?) -> List<(Letter, Door)> {
+  @doors().filter(((_, door)) => door.keeper == keeper)
+}
+
 // Adds the night's empty twigs. Their widths all differ, and later nights have room for more brood.
 pub fn Branch.add_twigs(edit self, night: Night, edit rng: random.Rng) {
   var widths: [Width; 5] = [4, 5, 6, 7, 8]

@@ -27,8 +27,8 @@ data Candidate { plan: Plan, brood_held: Int, strengths: List<Int> }
 fn candidates(branch: Branch, side: Side) -> List<Candidate> {
   claim every candidate in result { candidate.plan.is_legal(branch, side) }
 
-  own = kept_by(branch, side)
-  twigs = kept_by(branch, none)
+  own = branch.kept_by(side)
+  twigs = branch.kept_by(none)
   var best = Map<List<Int>, Candidate>()
   for plan in legal_plans(branch, side) {
     strengths = twigs.map(((letter, door)) => strength(plan.heads_at(letter), door))
@@ -41,10 +41,6 @@ fn candidates(branch: Branch, side: Side) -> List<Candidate> {
   }
 
   best.values()
-}
-
-fn kept_by(branch: Branch, keeper: Side?) -> List<(Letter, Door)> {
-  branch.doors().filter(((_, door)) => door.keeper == keeper)
 }
 
 // Returns how much more brood `ours` saves than `theirs`, when they're played on the same night.
@@ -93,7 +89,7 @@ pub fn build_mix(branch: Branch, side: Side, edit rng: random.Rng) -> List<Choic
   claim every choice in result { choice.plan.is_legal(branch, side) }
 
   ours = candidates(branch, side)
-  picks = rehearse(ours, candidates(branch, side.other()), kept_by(branch, none), edit rng)
+  picks = rehearse(ours, candidates(branch, side.other()), branch.kept_by(none), edit rng)
   most = picks.max() else panic("staying home is always a candidate")
   var mix = List<Choice>()
   for index, tickets in picks {

@@ -27,7 +27,7 @@ test "the computer scores each pair of plans as the dawn does" {
   players = candidates(uneven(), :player)
   for rival in candidates(uneven(), :rival) {
     for player in players {
-      expect margin(rival, player, kept_by(uneven(), none))
+      expect margin(rival, player, uneven().kept_by(none))
         == rival_lead(uneven(), player.plan, rival.plan)
     }
   }
