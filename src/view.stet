@@ -1,7 +1,7 @@
 // All that the player reads. Each function returns whole lines, without the last newline.
 import ./branch { Branch, Door, Letter, Night, Side, is_home, max_width, night_count }
-import ./dawn { will_split }
-import ./game { Score }
+import ./dawn { Dawn, will_split }
+import ./game { Report, Score }
 import ./orders { Refusal }
 import ./plan { Plan, Soldier, soldier_count }
 
@@ -42,6 +42,11 @@ fn score_text(score: Score) -> Text { "you {score.player}, rival {score.rival}" 
 
 const door_groups: [(Side?, Str); 3] = [(:player, "Yours"), (none, "Empty"), (:rival, "Rival's")]
 
+// Only a group's first row has its title.
+fn row_start(title: Str, index: Int, letter: Letter, door: Door) -> Text {
+  (if index == 0 { title } else { "" }).pad_end(9) + label(letter, door)
+}
+
 pub fn dusk(night: Night, branch: Branch, score: Score) -> Text {
   var lines: List<Text> = [
     heading("Night {night} of {night_count} === Brood saved: {score_text(score)}"),
@@ -50,12 +55,11 @@ pub fn dusk(night: Night, branch: Branch, score: Score) -> Text {
 
   for (keeper, title) in door_groups {
     for index, (letter, door) in branch.kept_by(keeper) {
-      group = if index == 0 { title } else { "" }
       note = if will_split(letter, door) { "  (splits at dawn)" } else { "" }
       sizes = "{door.brood}      {door.width}"
       picture = doorway(door, [])
       lines.push(
-        "{group.pad_end(9)}{label(letter, door)}      {sizes}  {picture}{exact_fits(door)}{note}"
+        "{row_start(title, index, letter, door)}      {sizes}  {picture}{exact_fits(door)}{note}"
       )
     }
   }
@@ -107,4 +111,95 @@ pub fn refusal(reason: Refusal) -> Text {
 
 pub fn still_waiting(soldiers: [Soldier]) -> Text {
   "Every soldier needs a doorway, even one it can't fill. Still waiting: {joined(soldiers, " ")}"
+}
+
+fn subject(side: Side) -> Str {
+  match side {
+    :player => "You"
+    :rival => "Rival"
+  }
+}
+
+// Says why a twig went to this colony, if the other one filled it too.
+fn deciding_edge(played: Dawn, winner: Side, letter: Letter, door: Door) -> Str {
+  beaten = played.plan_of(winner.other()).heads_at(letter)
+  if not beaten.fill(door) {
+    ""
+  } else if beaten.count == 1 {
+    ", two heads to one"
+  } else {
+    " with a wider head"
+  }
+}
+
+fn outcome_text(played: Dawn, letter: Letter, door: Door) -> Text {
+  split = if will_split(letter, door) { ", then it split" } else { "" }
+  match played.outcome(letter, door) {
+    :held(side) => "{subject(side)} held it{split}: +{door.brood}"
+    :taken(side) =>
+      "{subject(side)} took it{deciding_edge(played, side, letter, door)}: +{door.brood}"
+    :raided(_) => if is_home(letter) { "raided" } else { "raided, and lost" }
+    :deadlocked => "deadlock: nobody took it"
+    :unclaimed => "nobody took it"
+  }
+}
+
+// A colony that sent nobody has a dash, and one that couldn't have has a blank.
+fn heads_cell(played: Dawn, side: Side, letter: Letter, door: Door) -> Text {
+  soldiers = played.plan_of(side).soldiers_at(letter)
+  if not soldiers.is_empty() { return doorway(door, soldiers) }
+  (if door.is_open_to(side) { " -" } else { "" }).pad_end(doorway_column)
+}
+
+// Writes a plan as the orders that would give it, as in "A14 B25 C36".
+fn plan_text(plan: Plan, branch: Branch) -> Text {
+  var orders = List<Text>()
+  for (letter, _) in branch.doors() {
+    soldiers = plan.soldiers_at(letter)
+    if not soldiers.is_empty() { orders.push("{name(letter)}{joined(soldiers, "")}") }
+  }
+
+  orders.join(" ")
+}
+
+fn colony_summary(played: Dawn, side: Side) -> Text {
+  taken = played.branch.doors()
+    .filter(((letter, door)) => played.outcome(letter, door) == :taken(side))
+    .map(((letter, _)) => name(letter))
+
+  nests = if taken.is_empty() { "no nests" } else { taken.join(" ") }
+  plan = plan_text(played.plan_of(side), played.branch)
+  "{subject(side)} played {plan}, took {nests} and saved {played.brood_saved(side)} brood."
+}
+
+pub fn dawn(report: Report) -> Text {
+  played = report.dawn
+  var lines: List<Text> = [
+    heading("Dawn after night {report.night}"),
+    "         door    your heads   rival's heads",
+  ]
+
+  for (keeper, title) in door_groups {
+    for index, (letter, door) in played.branch.kept_by(keeper) {
+      player = heads_cell(played, :player, letter, door)
+      rival = heads_cell(played, :rival, letter, door)
+      outcome = outcome_text(played, letter, door)
+      lines.push("{row_start(title, index, letter, door)}  {player}{rival}  {outcome}")
+    }
+  }
+
+  lines.append(["", colony_summary(played, :player), colony_summary(played, :rival)])
+  lines.join("\n")
+}
+
+pub fn ending(score: Score) -> Text {
+  verdict = if score.player > score.rival {
+    "Your colony wins!"
+  } else if score.player < score.rival {
+    "The rival colony wins."
+  } else {
+    "It's a draw, and the colonies share the branch."
+  }
+
+  "{heading("The last night is over")}\nBrood saved: {score_text(score)}. {verdict}"
 }

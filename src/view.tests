@@ -44,3 +44,43 @@ test "a refusal names the heads and the door" {
   order = Order { letter: letter('G'), soldiers: [2, 3] }
   expect refusal(:blocked(order, :too_wide)) == "2+3 is too wide for door G."
 }
+
+fn dawn_text(player: Str, rival: Str) -> Text {
+  played = Dawn { branch: example(), player: plan_of(player), rival: plan_of(rival) }
+  dawn(Report { night: 3, dawn: played, score: Score {}, mix: [], tickets: 0 })
+}
+
+test "dawn shows both plans, the nests taken and the brood saved" {
+  expect dawn_text("BFDFAD", "GYGEYF") == """
+
+    === Dawn after night 3 =================================================
+             door    your heads   rival's heads
+    Yours    A home  (55555)                     You held it: +3
+             B home  (1......)                   raided
+             C home   -                          raided
+             D nest  (333666666)                 You held it, then it split: +6
+    Empty    F twig  (224444)     (666666)       You took it, two heads to one: +7
+             G twig   -           (1333)         Rival took it: +5
+    Rival's  E nest               (4444.)        raided, and lost
+             X home                -             raided
+             Y home               (2255555)      Rival held it: +5
+             Z home                -             raided
+
+    You played A5 B1 D36 F24, took F and saved 16 brood.
+    Rival played E4 F6 G13 Y25, took G and saved 10 brood.
+    """
+}
+
+test "dawn explains the other ways that a twig can go" {
+  text = dawn_text("BFDFAD", "FXXYFZ")
+  expect text.contains("(224444)     (155555)       Rival took it with a wider head: +7")
+  expect text.contains("G twig   -            -             nobody took it")
+  expect text.contains("took no nests and saved 9 brood")
+  expect dawn_text("BFDFAD", "XFYFEZ").contains("deadlock: nobody took it")
+}
+
+test "the ending names the winner" {
+  expect ending(Score { player: 51, rival: 50 }).ends_with("you 51, rival 50. Your colony wins!")
+  expect ending(Score { player: 50, rival: 51 }).ends_with("The rival colony wins.")
+  expect ending(Score { player: 50, rival: 50 }).contains("It's a draw")
+}
