@@ -93,7 +93,7 @@ pub fn draft(draft: Plan, branch: Branch) -> Text {
 
 pub fn refusal(reason: Refusal) -> Text {
   match reason {
-    :not_understood => "Type a door's letter and its soldiers, as in a14 or a14 b25, or type help."
+    :not_understood => "Type a door's letter and its soldiers, as in a5 or a5 b34, or type help."
     :no_such_soldier(number) => "There's no soldier {number}. Yours are 1 to {soldier_count}."
     :named_twice(soldier) =>
       "You named soldier {soldier} twice, and it can stand in just one place."
@@ -203,3 +203,31 @@ pub fn ending(score: Score) -> Text {
 
   "{heading("The last night is over")}\nBrood saved: {score_text(score)}. {verdict}"
 }
+
+pub const help = """
+  HEADS IN THE DOORWAYS
+
+  Your turtle ant soldiers plug nest holes with their heads. You have six, named
+  1 to 6 for their widths, and so has a rival colony. Each night you both send
+  every soldier, in secret, to a door of your own or to an empty twig. Whoever
+  saves more brood in five nights wins.
+
+  - A door holds only if one head, or a pair, fills its width exactly. Then its
+    brood is saved. Any gap lets the raiders in.
+  - Fill an empty twig to take it as a nest, and save its brood too. If you both
+    fill it, a pair beats a lone head, and between pairs the widest head wins.
+    Equal fits are a deadlock, and nobody gets it.
+  - A nest wears 1 wider each day, and splits after a night at 9. One that's
+    raided is lost, but your three homes are always yours.
+
+    a5 b34   send soldier 5 to door A, and soldiers 3 and 4 to door B
+    go       play the night, once every soldier has a doorway
+    clear    call all your soldiers back
+    look     show the branch again
+    help     show this again
+    quit     leave the game
+  """
+
+pub fn farewell(score: Score) -> Text { "You leave the branch. Brood saved: {score_text(score)}." }
+
+pub fn replay(seed: u64) -> Text { "To play these twigs again, start with --seed {seed}." }
