@@ -27,7 +27,8 @@ pub type Game {
 pub fn Game.new(seed: u64) -> Game { dusk(seed, 1, Branch {}, Score {}) }
 
 // Begins a night. The computer commits here, before there's any draft that it could look at.
-// The twigs have random numbers of their own, so a seed gives the same ones however it's played.
+// The twigs and the computer have their own streams of random numbers, so a seed gives the same
+// twigs however it's played. Stream 0 is left for hints.
 fn dusk(seed: u64, night: Night, take branch: Branch, score: Score) -> Game {
   var twig_rng = random.stream(seed, night), rival_rng = random.stream(seed, night_count + night)
   branch.add_twigs(night, edit twig_rng)
@@ -47,6 +48,16 @@ pub fn Game.clear_draft(edit self) {
   claim identical(self, Game { ..old self, draft: Plan {} })
 
   @draft = Plan {}
+}
+
+// Replaces the draft with a plan that the computer might play in the player's place. It's worked
+// out from the branch alone, so it gives nothing away.
+pub fn Game.take_hint(edit self, edit rng: random.Rng) {
+  claim identical(self, Game { ..old self, draft: @draft })
+  claim @draft.is_legal(@branch, :player)
+
+  mix = strategy.build_mix(@branch, :player, edit rng)
+  @draft = strategy.draw(mix, edit rng).plan
 }
 
 // `score` includes this night, and `tickets` is the share of `mix` that the rival's plan had.

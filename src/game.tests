@@ -35,3 +35,13 @@ test "the computer plays the same plan whatever the player does" {
   expect play(edit restless, "d1 e2 f3 g4 b5 c6").dawn.rival
     == play(edit calm, stay_home).dawn.rival
 }
+
+test "a hint gives nothing away about the computer's plan" {
+  var game = Game.new(1), rng = random.new(1)
+  var other = Game { ..game, commitment: Commitment { mix: [], choice: game.commitment.mix[1] } }
+  var other_rng = copy rng
+  expect other.commitment.choice != game.commitment.choice
+  game.take_hint(edit rng)
+  other.take_hint(edit other_rng)
+  expect game.draft == other.draft
+}

@@ -1,6 +1,7 @@
 // Heads in the Doorways: reads a line, answers it, and goes on until the last dawn.
 import cli
 import io
+import random
 import ./game { Game }
 import ./orders
 import ./view
@@ -13,7 +14,7 @@ data Options {
 Options is cli.Cli { seed as "--seed N" }
 
 // Any other line is read as orders.
-type Command = go | clear | look | help | quit
+type Command = go | hint | clear | look | help | quit
 
 fn show_draft(game: Game) { Console.print(view.draft(game.draft, game.branch)) }
 
@@ -34,8 +35,8 @@ fn play_night(edit game: Game) {
 }
 
 // Returns at the end of the game, or when the player quits or the input ends.
-fn play(edit game: Game) {
-  var input = io.stdin()
+fn play(edit game: Game, seed: u64) {
+  var input = io.stdin(), hint_rng = random.new(seed)
   while not game.is_over {
     bytes = input.read_line() else return
     line = bytes.utf8_lossy().trim().lower_ascii()
@@ -46,6 +47,10 @@ fn play(edit game: Game) {
 
     match command {
       :go => play_night(edit game)
+      :hint => {
+        game.take_hint(edit hint_rng)
+        show_draft(game)
+      }
       :clear => {
         game.clear_draft()
         show_draft(game)
@@ -63,7 +68,7 @@ fn main() -> u8 {
   var game = Game.new(seed)
   Console.print(view.help)
   show_dusk(game)
-  play(edit game) catch e { return io.report(2, "doorways: {e}") }
+  play(edit game, seed) catch e { return io.report(2, "doorways: {e}") }
 
   Console.print(if game.is_over { view.ending(game.score) } else { view.farewell(game.score) })
   Console.print(view.replay(seed))

@@ -35,6 +35,14 @@ test "refused lines and second thoughts don't change the night" with scenarios {
   })
 }
 
+test "hints can be played, and don't change the rival's plan" with scenarios {
+  with_tool(() => {
+    expect transcript("hint\ngo\n".repeat(5)).contains("The last night is over")
+    expect lines_starting(transcript("hint\nhint\n{night_at_home}"), "Rival played")
+      == lines_starting(transcript(night_at_home), "Rival played")
+  })
+}
+
 test "quit and the end of the input both leave the game, and reveal no plan" with scenarios {
   with_tool(() => {
     text = transcript("quit\n{night_at_home}")

@@ -222,6 +222,7 @@ pub const help = """
 
     a5 b34   send soldier 5 to door A, and soldiers 3 and 4 to door B
     go       play the night, once every soldier has a doorway
+    hint     draft a strong plan, to play or to change
     clear    call all your soldiers back
     look     show the branch again
     help     show this again
