@@ -2,7 +2,7 @@
 import cli
 import io
 import random
-import ./game { Game }
+import ./game { Game, Report }
 import ./orders
 import ./view
 
@@ -14,7 +14,7 @@ data Options {
 Options is cli.Cli { seed as "--seed N" }
 
 // Any other line is read as orders.
-type Command = go | hint | clear | look | help | quit
+type Command = go | hint | clear | look | mix | help | quit
 
 fn show_draft(game: Game) { Console.print(view.draft(game.draft, game.branch)) }
 
@@ -28,15 +28,22 @@ fn give_orders(edit game: Game, line: Str) {
   show_draft(game)
 }
 
-fn play_night(edit game: Game) {
-  report = game.play_night() catch e { return Console.print(view.still_waiting(e.soldiers)) }
+// Returns none if the night couldn't start.
+fn play_night(edit game: Game) -> Report? {
+  report = game.play_night() catch e {
+    Console.print(view.still_waiting(e.soldiers))
+    return none
+  }
+
   Console.print(view.dawn(report))
   if not game.is_over { show_dusk(game) }
+  report
 }
 
 // Returns at the end of the game, or when the player quits or the input ends.
 fn play(edit game: Game, seed: u64) {
   var input = io.stdin(), hint_rng = random.new(seed)
+  var last_night: Report? = none
   while not game.is_over {
     bytes = input.read_line() else return
     line = bytes.utf8_lossy().trim().lower_ascii()
@@ -46,7 +53,7 @@ fn play(edit game: Game, seed: u64) {
     }
 
     match command {
-      :go => play_night(edit game)
+      :go => if play_night(edit game) is some(report) { last_night = report }
       :hint => {
         game.take_hint(edit hint_rng)
         show_draft(game)
@@ -56,6 +63,7 @@ fn play(edit game: Game, seed: u64) {
         show_draft(game)
       }
       :look => show_dusk(game)
+      :mix => Console.print(view.mix(last_night))
       :help => Console.print(view.help)
       :quit => return
     }

@@ -43,6 +43,14 @@ test "hints can be played, and don't change the rival's plan" with scenarios {
   })
 }
 
+test "mix shows only a night that's over" with scenarios {
+  with_tool(() => {
+    expect transcript("mix\n").contains("stays secret until dawn")
+    expect lines_starting(transcript("mix\n{night_at_home}go\nmix\n"), "On night")
+      == ["On night 1, the rival drew from these plans:"]
+  })
+}
+
 test "quit and the end of the input both leave the game, and reveal no plan" with scenarios {
   with_tool(() => {
     text = transcript("quit\n{night_at_home}")

@@ -3,6 +3,7 @@ import ./branch { Branch, Door, Letter, Night, Side, is_home, max_width, night_c
 import ./dawn { Dawn, will_split }
 import ./game { Report, Score }
 import ./orders { Refusal }
+import ./strategy { total_tickets }
 import ./plan { Plan, Soldier, soldier_count }
 
 const doorway_column = max_width + 4
@@ -172,6 +173,12 @@ fn colony_summary(played: Dawn, side: Side) -> Text {
   "{subject(side)} played {plan}, took {nests} and saved {played.brood_saved(side)} brood."
 }
 
+// Gives a share of the rival's tickets to the nearest percent.
+fn chance(tickets: Int, report: Report) -> Text {
+  total = total_tickets(report.mix)
+  "{(100 * tickets + total / 2) / total}%"
+}
+
 pub fn dawn(report: Report) -> Text {
   played = report.dawn
   var lines: List<Text> = [
@@ -189,6 +196,23 @@ pub fn dawn(report: Report) -> Text {
   }
 
   lines.append(["", colony_summary(played, :player), colony_summary(played, :rival)])
+  lines.push(
+    "It had {report.mix.size.with_noun("plan", "plans")} in its mix, "
+      + "and gave this one a chance of {chance(report.tickets, report)}."
+  )
+  lines.join("\n")
+}
+
+// Tonight's mix is never shown, since the player could pick the best answer to it.
+pub fn mix(last_night: Report?) -> Text {
+  report = last_night else return "The rival's mix stays secret until dawn."
+  var lines: List<Text> = ["On night {report.night}, the rival drew from these plans:"]
+  for choice in report.mix {
+    mark = if choice.plan == report.dawn.rival { "  <- played" } else { "" }
+    plan = plan_text(choice.plan, report.dawn.branch)
+    lines.push("{chance(choice.tickets, report).pad_start(5)}  {plan}{mark}")
+  }
+
   lines.join("\n")
 }
 
@@ -225,6 +249,7 @@ pub const help = """
     hint     draft a strong plan, to play or to change
     clear    call all your soldiers back
     look     show the branch again
+    mix      show the plans that the rival drew from last night
     help     show this again
     quit     leave the game
   """

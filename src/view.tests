@@ -1,5 +1,6 @@
 import ./helpers { branch_with, letter, plan_of }
 import ./orders { Order }
+import ./strategy { Choice }
 
 fn example() -> Branch {
   branch_with([
@@ -45,10 +46,16 @@ test "a refusal names the heads and the door" {
   expect refusal(:blocked(order, :too_wide)) == "2+3 is too wide for door G."
 }
 
-fn dawn_text(player: Str, rival: Str) -> Text {
+fn report_of(player: Str, rival: Str) -> Report {
   played = Dawn { branch: example(), player: plan_of(player), rival: plan_of(rival) }
-  dawn(Report { night: 3, dawn: played, score: Score {}, mix: [], tickets: 0 })
+  plans = [
+    Choice { plan: plan_of("XYZXYZ"), tickets: 2 },
+    Choice { plan: played.rival, tickets: 1 },
+  ]
+  Report { night: 3, dawn: played, score: Score {}, mix: plans, tickets: 1 }
 }
+
+fn dawn_text(player: Str, rival: Str) -> Text { dawn(report_of(player, rival)) }
 
 test "dawn shows both plans, the nests taken and the brood saved" {
   expect dawn_text("BFDFAD", "GYGEYF") == """
@@ -68,6 +75,7 @@ test "dawn shows both plans, the nests taken and the brood saved" {
 
     You played A5 B1 D36 F24, took F and saved 16 brood.
     Rival played E4 F6 G13 Y25, took G and saved 10 brood.
+    It had 2 plans in its mix, and gave this one a chance of 33%.
     """
 }
 
@@ -77,6 +85,14 @@ test "dawn explains the other ways that a twig can go" {
   expect text.contains("G twig   -            -             nobody took it")
   expect text.contains("took no nests and saved 9 brood")
   expect dawn_text("BFDFAD", "XFYFEZ").contains("deadlock: nobody took it")
+}
+
+test "the mix lists each plan with its chance" {
+  expect mix(report_of("BFDFAD", "GYGEYF")) == """
+    On night 3, the rival drew from these plans:
+      67%  X14 Y25 Z36
+      33%  E4 F6 G13 Y25  <- played
+    """
 }
 
 test "the ending names the winner" {
