@@ -20,7 +20,7 @@ test "a whole game has five dawns and a winner" with scenarios {
   with_tool(() => {
     text = transcript(night_at_home.repeat(6))
     expect lines_starting(text, "You played")
-      == List.filled(5, "You played A14 B25 C36, took no nests and saved 14 brood.")
+      == List.filled(5, "You played A14 B25 C36. Nests taken: none. Brood saved: 14.")
     expect lines_starting(text, "Rival played").size == 5
     expect lines_starting(text, "Brood saved: you 70, ")[0].ends_with("The rival colony wins.")
     expect text.ends_with("start with --seed 1.\n")

@@ -168,9 +168,9 @@ fn colony_summary(played: Dawn, side: Side) -> Text {
     .filter(((letter, door)) => played.outcome(letter, door) == :taken(side))
     .map(((letter, _)) => name(letter))
 
-  nests = if taken.is_empty() { "no nests" } else { taken.join(" ") }
+  nests = if taken.is_empty() { "none" } else { taken.join(" ") }
   plan = plan_text(played.plan_of(side), played.branch)
-  "{subject(side)} played {plan}, took {nests} and saved {played.brood_saved(side)} brood."
+  "{subject(side)} played {plan}. Nests taken: {nests}. Brood saved: {played.brood_saved(side)}."
 }
 
 // Gives a share of the rival's tickets to the nearest percent.
@@ -197,7 +197,7 @@ pub fn dawn(report: Report) -> Text {
 
   lines.append(["", colony_summary(played, :player), colony_summary(played, :rival)])
   lines.push(
-    "It had {report.mix.size.with_noun("plan", "plans")} in its mix, "
+    "The rival had {report.mix.size.with_noun("plan", "plans")} in its mix, "
       + "and gave this one a chance of {chance(report.tickets, report)}."
   )
   lines.join("\n")

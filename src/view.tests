@@ -73,9 +73,9 @@ test "dawn shows both plans, the nests taken and the brood saved" {
              Y home               (2255555)      Rival held it: +5
              Z home                -             raided
 
-    You played A5 B1 D36 F24, took F and saved 16 brood.
-    Rival played E4 F6 G13 Y25, took G and saved 10 brood.
-    It had 2 plans in its mix, and gave this one a chance of 33%.
+    You played A5 B1 D36 F24. Nests taken: F. Brood saved: 16.
+    Rival played E4 F6 G13 Y25. Nests taken: G. Brood saved: 10.
+    The rival had 2 plans in its mix, and gave this one a chance of 33%.
     """
 }
 
@@ -83,7 +83,7 @@ test "dawn explains the other ways that a twig can go" {
   text = dawn_text("BFDFAD", "FXXYFZ")
   expect text.contains("(224444)     (155555)       Rival took it with a wider head: +7")
   expect text.contains("G twig   -            -             nobody took it")
-  expect text.contains("took no nests and saved 9 brood")
+  expect text.contains("Nests taken: none. Brood saved: 9.")
   expect dawn_text("BFDFAD", "XFYFEZ").contains("deadlock: nobody took it")
 }
 
