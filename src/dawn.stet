@@ -83,3 +83,12 @@ pub fn Dawn.next_branch(self) -> Branch {
 
   next
 }
+
+// A twig's fate depends on the heads there, and not on which colony they belong to.
+pub proof fn neither_colony_is_favored(played: Dawn, letter: Letter, twig: Door, side: Side) {
+  require twig.keeper is none
+
+  spec swapped = Dawn { ..played, player: played.rival, rival: played.player }
+  claim (played.outcome(letter, twig) == :taken(side))
+    == (swapped.outcome(letter, twig) == :taken(side.other()))
+}

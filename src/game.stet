@@ -76,6 +76,8 @@ pub fn Game.play_night(edit self) -> Report {
       == Dawn { branch: old @branch, player: old @draft, rival: old @commitment.choice.plan }
   }
 
+  claim if succeeds { result.dawn.rival.is_legal(old @branch, :rival) }
+
   // Every soldier of both colonies is at a doorway, and no head is too wide for its hole.
   claim if succeeds {
     every side: Side, soldier: Soldier {

@@ -160,3 +160,9 @@ fn with_soldier_posted(plans: [Plan], branch: Branch, side: Side, soldier: Soldi
 
   extended
 }
+
+// Whatever has happened on the branch, each colony can stay home, with 1+4, 2+5 and 3+6.
+pub proof fn staying_home_is_legal(branch: Branch) {
+  claim Plan { posts: [0, 1, 2, 0, 1, 2] }.is_legal(branch, :player)
+  claim Plan { posts: [23, 24, 25, 23, 24, 25] }.is_legal(branch, :rival)
+}
