@@ -45,3 +45,26 @@ test "a hint gives nothing away about the computer's plan" {
   other.take_hint(edit other_rng)
   expect game.draft == other.draft
 }
+
+// Plays whatever would save the most brood if the rival stayed home.
+fn greedy_plan(game: Game) -> Plan {
+  plan.legal_plans(game.branch, :player).max_by(player => {
+    Dawn { branch: game.branch, player, rival: plan_of("XYZXYZ") }.brood_saved(:player)
+  }) else panic("staying home is legal")
+}
+
+test "the computer usually beats a greedy player" {
+  set_time_limit(120s)
+  var wins = 0
+  for seed in 0..10 {
+    var game = Game.new(u64(seed))
+    while not game.is_over {
+      game.draft = greedy_plan(game)
+      _ = game.play_night()
+    }
+
+    if game.score.rival > game.score.player { wins += 1 }
+  }
+
+  expect wins >= 8
+}

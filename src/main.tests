@@ -1,5 +1,6 @@
 // These tests run the real main on a simulated machine.
 import server/scenarios { becomes_true, run_command, start_command }
+import ./referee
 
 fn with_tool(scene: fn()) { scenarios.run(main, autostart: false, scene) }
 
@@ -24,6 +25,14 @@ test "a whole game has five dawns and a winner" with scenarios {
     expect lines_starting(text, "Rival played").size == 5
     expect lines_starting(text, "Brood saved: you 70, ")[0].ends_with("The rival colony wins.")
     expect text.ends_with("start with --seed 1.\n")
+  })
+}
+
+test "a referee agrees with every night that's printed" with scenarios {
+  seed = each(0..8)
+  with_tool(() => {
+    input = if seed == 0 { night_at_home } else { "hint\ngo\n" }
+    referee.check_game(run_command("--seed {seed}", input: input.repeat(5)).stdout)
   })
 }
 
