@@ -73,3 +73,12 @@ test "plans are drawn in proportion to their tickets" {
   draws = List.filled_by(4000, _ => draw(mix, edit rng))
   expect 2900 < draws.count(choice => choice == mix[0]) < 3100
 }
+
+// Six soldiers can fill at most four doors, so a colony never has more than four nests.
+test "the computer copes with a branch that's fuller than any game's" {
+  set_time_limit(120s)
+  nests = [6, 7, 8, 9].map(width => Door { width, brood: 8, keeper: :rival })
+  twigs = [5, 6, 7, 8].map(width => Door { width, brood: 8 })
+  var rng = random.new(1)
+  expect build_mix(branch_with(nests + twigs), :rival, edit rng).size >= 2
+}
