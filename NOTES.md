@@ -19,3 +19,18 @@ SPEC.md is a short brief, so these were decided here.
 6. Each dawn shows both plans as they were played, and a colony scores just the brood behind the
    doors that it held or took, by the same rules for both.
 7. I always have a legal plan, and a line that's refused costs me nothing.
+
+## Other rules
+- Each night brings four empty twigs of different widths from 4 to 8. They hold 3 to 6 brood on the
+  first night, 4 to 7 on the next two, and 5 to 8 on the last two. One that nobody takes is gone by
+  the next night.
+- Every night starts with all soldiers waiting. A spare one still needs a doorway, where it may leave
+  a gap.
+- Soldiers that are sent to a door join those there if there's room, and otherwise take their place.
+- A line of orders is carried out whole or not at all. Case, spaces, commas and plus signs don't
+  matter, and a blank line shows the draft.
+- Equal totals after the last night are a draw.
+- The computer plays for tonight's margin alone. It includes plans that are nearly the best, so a
+  perfect reply gains about 0.4 brood a night on it, and a plan that nothing beats may be nearly certain.
+- A seed and the same moves give the same game. The seed is printed only at the end.
+- `quit` or the end of the input leaves the game with exit code 0. Nothing is saved.
