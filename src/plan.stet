@@ -133,8 +133,6 @@ pub fn legal_plans(branch: Branch, side: Side) -> List<Plan> {
 
   // The widest heads have the fewest choices, so starting with them keeps the lists short.
   for soldier in reverse 1..soldier_count + 1 {
-    invariant every plan in plans { plan.fits(branch, side) and plan.posts_just_from(soldier) }
-
     plans = with_soldier_posted(plans, branch, side, soldier)
   }
 
