@@ -27,6 +27,8 @@ SPEC.md is a short brief, so these were decided here.
 - Every night starts with all soldiers waiting. A spare one still needs a doorway, where it may leave
   a gap.
 - Soldiers that are sent to a door join those there if there's room, and otherwise take their place.
+  All that one line sends to a door arrive together, so `g2 g4` is `g24`, and the line is refused if
+  they don't fit by themselves.
 - A line of orders is carried out whole or not at all. Case, spaces, commas and plus signs don't
   matter, and a blank line shows the draft.
 - Equal totals after the last night are a draw.

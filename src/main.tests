@@ -44,6 +44,15 @@ test "refused lines and second thoughts don't change the night" with scenarios {
   })
 }
 
+test "a line that names a door twice is carried out whole or not at all" with scenarios {
+  with_tool(() => {
+    expect run_command("--seed 3", input: "g3 g4\n\n").stdout
+      .contains("\n3+4 is too wide for door G.\nWaiting for orders: 1 2 3 4 5 6\n")
+    expect run_command("--seed 3", input: "g1\ng2 g4\n").stdout
+      .contains("G twig  (224444)     filled, for 5 brood\nWaiting for orders: 1 3 5 6\n")
+  })
+}
+
 test "hints can be played, and don't change the rival's plan" with scenarios {
   with_tool(() => {
     expect transcript("hint\ngo\n".repeat(5)).contains("The last night is over")

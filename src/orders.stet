@@ -1,33 +1,40 @@
 // The player's orders, such as "d24 e6": reading them, and carrying them out on a draft plan.
 import ./branch { Branch, Letter }
-import ./plan { Obstacle, Plan, Soldier }
+import ./plan { Obstacle, Plan, Soldier, soldier_count }
 
-pub data Order { letter: Letter, soldiers: List<Soldier> }
+// Sends one soldier to one door, so "d24" and "d2 d4" are the same two orders.
+pub data Order { letter: Letter, soldier: Soldier }
 
 pub type Refusal =
   | not_understood
   | no_such_soldier(Int)
   | named_twice(Soldier)
-  | blocked(Order, Obstacle)
+  | blocked(letter: Letter, soldiers: List<Soldier>, Obstacle)
 
-// An order is a door's letter and then a digit for each soldier. Spaces, commas and plus signs
-// are ignored, so "D 2+4, E 6" is the same as "d24e6".
+// A line has a door's letter and then a digit for each soldier, for any number of doors. Spaces,
+// commas and plus signs are ignored, so "D 2+4, E 6" is the same as "d24e6".
 pub fn parse(line: [u8]) -> List<Order> {
-  var orders = List<Order>()
-  for byte in line.lower_ascii() {
+  var orders = List<Order>(), door: Letter? = none, needs_soldier = false
+  for byte in line {
     match byte {
-      'a'..='z' => orders.push(Order { letter: Int(byte - 'a'), soldiers: [] })
+      'a'..='z' | 'A'..='Z' => {
+        if needs_soldier { fail Refusal.not_understood }
+        door = Int(byte.lower_ascii() - 'a')
+        needs_soldier = true
+      }
       '0'..='9' => {
-        edit order = orders.last() else fail Refusal.not_understood
+        letter = door else fail Refusal.not_understood
         digit = Int(byte - '0')
-        order.soldiers.push(Soldier.of(digit) else fail Refusal.no_such_soldier(digit))
+        soldier = Soldier.of(digit) else fail Refusal.no_such_soldier(digit)
+        orders.push(Order { letter, soldier })
+        needs_soldier = false
       }
       ' ' | '\t' | ',' | '+' => {}
       else => fail Refusal.not_understood
     }
   }
 
-  if orders.any(order => order.soldiers.is_empty()) { fail Refusal.not_understood }
+  if needs_soldier { fail Refusal.not_understood }
   orders
 }
 
@@ -37,34 +44,50 @@ pub fn carry_out(orders: [Order], draft: Plan, branch: Branch) -> Plan {
   proved require draft.fits(branch, :player)
   claim if succeeds { result.fits(branch, :player) }
 
-  named = orders.flat_map(order => order.soldiers)
-  for soldier in named {
-    if named.count(other => other == soldier) > 1 { fail Refusal.named_twice(soldier) }
-  }
+  sent = ordered_posts(orders, branch)
 
-  // Calling them all back first lets one line move soldiers round, in any order.
-  var next = draft.without(named)
-  for order in orders {
-    next = joined(next, order, branch) catch _ {
-      joined(next.without(next.soldiers_at(order.letter)), order, branch)
+  // Room is judged once everyone has moved, so one line can move soldiers round, in any order.
+  crowded = sent.laid_over(draft)
+  var next = sent
+  for soldier in 1..soldier_count + 1 {
+    invariant every other: Soldier {
+      next.post_of(other)
+        == if other < soldier
+            and crowded.post_of(other) is some(letter)
+            and crowded.has_room_at(branch, letter) {
+              letter
+            } else {
+              sent.post_of(other)
+            }
+    }
+
+    if crowded.post_of(soldier) is some(letter) and crowded.has_room_at(branch, letter) {
+      next = next.with_post(soldier, letter)
     }
   }
 
   next
 }
 
-fn joined(draft: Plan, order: Order, branch: Branch) -> Plan {
-  proved require draft.fits(branch, :player)
+// Returns a plan in which only the soldiers that are named have posts.
+fn ordered_posts(orders: [Order], branch: Branch) -> Plan {
   claim if succeeds { result.fits(branch, :player) }
 
-  var next = draft
-  for soldier in order.soldiers {
-    if next.obstacle(branch, :player, soldier, order.letter) is some(obstacle) {
-      fail Refusal.blocked(order, obstacle)
+  for order in orders {
+    if orders.count(other => other.soldier == order.soldier) > 1 {
+      fail Refusal.named_twice(order.soldier)
     }
-
-    next = next.with_post(soldier, order.letter)
   }
 
-  next
+  var sent = Plan {}
+  for order in orders {
+    if sent.obstacle(branch, :player, order.soldier, order.letter) is some(obstacle) {
+      group = orders.filter(other => other.letter == order.letter).map(other => other.soldier)
+      fail Refusal.blocked(order.letter, group, obstacle)
+    }
+
+    sent = sent.with_post(order.soldier, order.letter)
+  }
+
+  sent
 }

@@ -26,8 +26,15 @@ test "one line can swap soldiers without disturbing their partners" {
   expect after("DCCD--", "d2 c1") == plan_of("CDCD--")
 }
 
+test "a door that's named twice gets all its soldiers, or the line is refused" {
+  expect after("D-----", "d2 d4") == plan_of("-D-D--")
+  expect after("D-----", "d2 e3 d4") == plan_of("-DED--")
+  expect after("------", "d3 d4") fails :blocked(3, [3, 4], :too_wide)
+  expect after("------", "d1 d2 d3") fails :blocked(3, [1, 2, 3], :too_many)
+}
+
 test "lines that aren't orders" {
-  line = each("d", "24", "goo", "d2 e", "d-2", "é2")
+  line = each("d", "24", "goo", "d2 e", "de2", "d-2", "é2")
   expect after("------", line) fails :not_understood
 }
 
@@ -36,14 +43,19 @@ test "orders that can't be carried out" {
   expect after("------", "d0") fails :no_such_soldier(0)
   expect after("------", "d33") fails :named_twice(3)
   expect after("------", "d2 e2") fails :named_twice(2)
-  expect after("------", "e5") fails :blocked(_, :too_wide)
-  expect after("------", "d34") fails :blocked(_, :too_wide)
-  expect after("------", "d123") fails :blocked(_, :too_many)
-  expect after("------", "x5") fails :blocked(_, :other_colony)
-  expect after("------", "a5 m1") fails :blocked(Order { letter: 12, .. }, :no_such_door)
+  expect after("------", "e5") fails :blocked(_, _, :too_wide)
+  expect after("------", "d34") fails :blocked(_, _, :too_wide)
+  expect after("------", "d123") fails :blocked(_, _, :too_many)
+  expect after("------", "x5") fails :blocked(_, _, :other_colony)
+  expect after("------", "a5 m1") fails :blocked(12, [1], :no_such_door)
 }
 
 test "any bytes are read or refused" (line: List<u8>) {
   orders = parse(line) catch _ { return }
-  expect orders.all(order => not order.soldiers.is_empty())
+  expect orders.size == line.count(byte => byte.is_digit())
+  expect every byte in line {
+    if byte.is_letter() {
+      orders.any(order => order.letter == byte.lower_ascii() - 'a')
+    }
+  }
 }

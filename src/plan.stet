@@ -109,15 +109,26 @@ pub fn Plan.with_post(self, soldier: Soldier, post: Letter?) -> Plan {
   Plan { posts }
 }
 
-// Calls these soldiers back from their posts.
-pub fn Plan.without(self, soldiers: [Soldier]) -> Plan {
+// Gives each soldier that's waiting here the post that it has in the other plan.
+pub fn Plan.laid_over(self, other: Plan) -> Plan {
   claim every soldier: Soldier {
-    result.post_of(soldier) == if soldiers.has(soldier) { none } else { @post_of(soldier) }
+    result.post_of(soldier) == (@post_of(soldier) else other.post_of(soldier))
   }
 
-  var remaining = self
-  for soldier in soldiers { remaining = remaining.with_post(soldier, none) }
-  remaining
+  var combined = self
+  for soldier in 1..soldier_count + 1 {
+    if @post_of(soldier) is none {
+      combined = combined.with_post(soldier, other.post_of(soldier))
+    }
+  }
+
+  combined
+}
+
+// Says whether the doorway has room for all the heads that this plan puts there.
+pub fn Plan.has_room_at(self, branch: Branch, letter: Letter) -> Bool {
+  heads = @heads_at(letter)
+  branch.door(letter) is some(door) and heads.count <= 2 and heads.width <= door.width
 }
 
 // This soldier and the wider ones have posts, and the narrower ones are waiting.

@@ -98,13 +98,13 @@ pub fn refusal(reason: Refusal) -> Text {
     :no_such_soldier(number) => "There's no soldier {number}. Yours are 1 to {soldier_count}."
     :named_twice(soldier) =>
       "You named soldier {soldier} twice, and it can stand in just one place."
-    :blocked(order, obstacle) => {
-      door = name(order.letter)
+    :blocked(letter, soldiers, obstacle) => {
+      door = name(letter)
       match obstacle {
         :no_such_door => "There's no door {door} tonight."
         :other_colony => "Door {door} is the rival's. Choose one of yours, or an empty twig."
         :too_many => "At most two heads can share door {door}."
-        :too_wide => "{joined(order.soldiers, "+")} is too wide for door {door}."
+        :too_wide => "{joined(soldiers, "+")} is too wide for door {door}."
       }
     }
   }

@@ -1,5 +1,4 @@
 import ./helpers { branch_with, letter, plan_of }
-import ./orders { Order }
 import ./strategy { Choice }
 
 fn example() -> Branch {
@@ -42,8 +41,7 @@ test "a draft shows the heads to scale, and who is waiting" {
 }
 
 test "a refusal names the heads and the door" {
-  order = Order { letter: letter('G'), soldiers: [2, 3] }
-  expect refusal(:blocked(order, :too_wide)) == "2+3 is too wide for door G."
+  expect refusal(:blocked(letter('G'), [2, 3], :too_wide)) == "2+3 is too wide for door G."
 }
 
 fn report_of(player: Str, rival: Str) -> Report {
