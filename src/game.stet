@@ -39,6 +39,8 @@ fn dusk(seed: u64, night: Night, take branch: Branch, score: Score) -> Game {
 
 pub fn Game.give_orders(edit self, given: [Order]) {
   claim identical(self, Game { ..old self, draft: @draft })
+  claim succeeds == orders.are_acceptable(given, @branch)
+  claim if succeeds { orders.were_carried_out(given, old @draft, @draft, @branch) }
   claim if fails { @draft == old @draft }
 
   @draft = orders.carry_out(given, @draft, @branch)

@@ -38,11 +38,55 @@ pub fn parse(line: [u8]) -> List<Order> {
   orders
 }
 
+pub spec fn name_nobody_twice(orders: [Order]) -> Bool {
+  every i in 0..orders.size, j in 0..i { orders[i].soldier != orders[j].soldier }
+}
+
+// The plan with each soldier that's named at its door, and the others left as they are.
+pub spec fn moved(plan: Plan, orders: [Order]) -> Plan {
+  claim every soldier: Soldier {
+    if orders.all(order => order.soldier != soldier) {
+      result.post_of(soldier) == plan.post_of(soldier)
+    }
+  }
+
+  claim if name_nobody_twice(orders) {
+    every order in orders { result.post_of(order.soldier) == order.letter }
+  }
+
+  last = orders.last() else return plan
+  moved(plan, orders[..orders.size - 1]).with_post(last.soldier, last.letter)
+}
+
+// Orders are accepted if the soldiers that they name fit by themselves, whatever the draft is.
+pub spec fn are_acceptable(orders: [Order], branch: Branch) -> Bool {
+  name_nobody_twice(orders) and moved(Plan {}, orders).fits(branch, :player)
+}
+
+// Each soldier that's named is at its door. Any other stays where it was, unless that doorway is
+// now too full, and then it's waiting.
+pub spec fn were_carried_out(orders: [Order], before: Plan, after: Plan, branch: Branch) -> Bool {
+  (every order in orders { after.post_of(order.soldier) == order.letter })
+    and every soldier: Soldier {
+      if orders.all(order => order.soldier != soldier) {
+        after.post_of(soldier)
+          == if before.post_of(soldier) is some(letter)
+              and moved(before, orders).fits_at(branch, :player, letter) {
+                letter
+              } else {
+                none
+              }
+      }
+    }
+}
+
 // Returns the draft as it is after all the orders. Soldiers join those at the door if there's room,
 // and otherwise take their place.
 pub fn carry_out(orders: [Order], draft: Plan, branch: Branch) -> Plan {
   proved require draft.fits(branch, :player)
+  claim succeeds == are_acceptable(orders, branch)
   claim if succeeds { result.fits(branch, :player) }
+  claim if succeeds { were_carried_out(orders, draft, result, branch) }
 
   sent = ordered_posts(orders, branch)
 
@@ -71,7 +115,8 @@ pub fn carry_out(orders: [Order], draft: Plan, branch: Branch) -> Plan {
 
 // Returns a plan in which only the soldiers that are named have posts.
 fn ordered_posts(orders: [Order], branch: Branch) -> Plan {
-  claim if succeeds { result.fits(branch, :player) }
+  claim succeeds == are_acceptable(orders, branch)
+  claim if succeeds { result == moved(Plan {}, orders) }
 
   for order in orders {
     if orders.count(other => other.soldier == order.soldier) > 1 {
@@ -80,7 +125,9 @@ fn ordered_posts(orders: [Order], branch: Branch) -> Plan {
   }
 
   var sent = Plan {}
-  for order in orders {
+  for done, order in orders {
+    invariant sent == moved(Plan {}, orders[..done]) and sent.fits(branch, :player)
+
     if sent.obstacle(branch, :player, order.soldier, order.letter) is some(obstacle) {
       group = orders.filter(other => other.letter == order.letter).map(other => other.soldier)
       fail Refusal.blocked(order.letter, group, obstacle)
