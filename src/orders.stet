@@ -11,11 +11,53 @@ pub type Refusal =
   | named_twice(Soldier)
   | blocked(letter: Letter, soldiers: List<Soldier>, Obstacle)
 
+spec fn last_door(line: [u8]) -> Letter? {
+  match try line.last() {
+    'a'..='z' => line[line.size - 1] - 'a'
+    'A'..='Z' => line[line.size - 1] - 'A'
+    else => last_door(line[..line.size - 1])
+  }
+}
+
+// Each soldier's digit sends it to the door whose letter came last before that digit.
+spec fn orders_in(line: [u8]) -> [Order] {
+  last = line.last() else return []
+  before = line[..line.size - 1]
+  if last is '1'..='6' and last_door(before) is some(letter) {
+    orders_in(before) + [Order { letter, soldier: last - '0' }]
+  } else {
+    orders_in(before)
+  }
+}
+
+// There's a letter that no digit comes after.
+spec fn ends_in_door(line: [u8]) -> Bool {
+  last = line.last() else return false
+  last.is_letter() or (not last.is_digit() and ends_in_door(line[..line.size - 1]))
+}
+
+spec fn may_follow(before: [u8], byte: u8) -> Bool {
+  if byte.is_letter() { return not ends_in_door(before) }
+  if byte is '1'..='6' { return last_door(before) is not none }
+  byte is ' ' | '\t' | ',' | '+'
+}
+
+spec fn is_well_formed(line: [u8]) -> Bool {
+  not ends_in_door(line) and every at in 0..line.size { may_follow(line[..at], line[at]) }
+}
+
 // A line has a door's letter and then a digit for each soldier, for any number of doors. Spaces,
 // commas and plus signs are ignored, so "D 2+4, E 6" is the same as "d24e6".
 pub fn parse(line: [u8]) -> List<Order> {
+  claim succeeds == is_well_formed(line)
+  claim if succeeds { result == orders_in(line) }
+
   var orders = List<Order>(), door: Letter? = none, needs_soldier = false
-  for byte in line {
+  for at, byte in line {
+    invariant orders == orders_in(line[..at]) and door == last_door(line[..at])
+    invariant needs_soldier == ends_in_door(line[..at])
+    invariant every earlier in 0..at { may_follow(line[..earlier], line[earlier]) }
+
     match byte {
       'a'..='z' | 'A'..='Z' => {
         if needs_soldier { fail Refusal.not_understood }
