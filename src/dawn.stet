@@ -1,6 +1,6 @@
 // What comes of a night: which doors hold, who takes each twig, and the brood that's saved.
 import ./branch { Branch, Door, Letter, Side, is_home, letter_count, max_width }
-import ./plan { Heads, Plan }
+import ./plan { Heads, Plan, Soldier }
 
 // How hard these heads push for an empty twig. Heads that leave a gap count for nothing, a lone
 // head counts for 1, and a pair counts for its wider head, which is at least 2.
@@ -28,7 +28,40 @@ pub fn Dawn.plan_of(self, side: Side) -> Plan {
   }
 }
 
+spec fn Dawn.fills(self, side: Side, letter: Letter, door: Door) -> Bool {
+  @plan_of(side).width_at(letter) == door.width
+}
+
+// A pair beats a lone head, and between pairs the widest head wins.
+spec fn is_better_fit(ours: Plan, theirs: Plan, letter: Letter) -> Bool {
+  if ours.count_at(letter) < 2 { return false }
+  if theirs.count_at(letter) < 2 { return true }
+  any our: Soldier {
+    ours.post_of(our) == letter and every their: Soldier {
+      if theirs.post_of(their) == letter { their < our }
+    }
+  }
+}
+
+// The rule for who holds or takes a door, as the help gives it. It's the same for both colonies.
+pub spec fn Dawn.wins(self, side: Side, letter: Letter, door: Door) -> Bool {
+  if not @fills(side, letter, door) { return false }
+  if door.keeper is some(keeper) { return keeper == side }
+  not @fills(side.other(), letter, door)
+    or is_better_fit(@plan_of(side), @plan_of(side.other()), letter)
+}
+
 pub fn Dawn.outcome(self, letter: Letter, door: Door) -> Outcome {
+  claim every side: Side { (result.holder() == side) == @wins(side, letter, door) }
+  claim match result {
+    :held(side) | :raided(side) => door.keeper == side
+    :taken(_) => door.keeper is none
+    :deadlocked =>
+      door.keeper is none and @fills(:player, letter, door) and @fills(:rival, letter, door)
+    :unclaimed =>
+      door.keeper is none and not @fills(:player, letter, door) and not @fills(:rival, letter, door)
+  }
+
   // Nobody gets a door without filling it exactly, or gets one that the other colony keeps.
   claim if result.holder() is some(side) {
     @plan_of(side).width_at(letter) == door.width and door.keeper != side.other()
@@ -55,12 +88,31 @@ pub fn Dawn.outcome(self, letter: Letter, door: Door) -> Outcome {
   if player > 0 { :deadlocked } else { :unclaimed }
 }
 
+spec fn Dawn.brood_won_at(self, letter: Int, side: Side) -> Int {
+  if 0 <= letter < letter_count
+      and @branch.door(letter) is some(door)
+      and @wins(side, letter, door) {
+    door.brood
+  } else {
+    0
+  }
+}
+
+// All the brood behind the doors that a colony wins.
+pub spec fn Dawn.brood_won(self, side: Side) -> Int {
+  range_list(0, letter_count).sum(letter => @brood_won_at(letter, side))
+}
+
 fn Dawn.brood_saved_at(self, letter: Letter, side: Side) -> Int {
+  claim result == @brood_won_at(letter, side)
+
   door = @branch.door(letter) else return 0
   if @outcome(letter, door).holder() == side { door.brood } else { 0 }
 }
 
 pub fn Dawn.brood_saved(self, side: Side) -> Int {
+  claim result == @brood_won(side)
+
   var saved = 0
   for letter in 0..letter_count { saved += @brood_saved_at(letter, side) }
   saved
@@ -71,8 +123,22 @@ pub fn will_split(letter: Letter, door: Door) -> Bool {
   not is_home(letter) and door.width == max_width
 }
 
+// What's left of tonight's door by tomorrow. A home stays as it is. Any other door goes to the
+// colony that won it, 1 wider, unless it's already 9 wide, and is otherwise gone.
+pub spec fn Dawn.door_tomorrow(self, letter: Letter) -> Door? {
+  door = try @branch.door(letter)
+  if letter < 3 or letter >= 23 { return door }
+  if door.width >= 9 { return none }
+  worn = Door { width: door.width + 1, brood: door.brood }
+  if @wins(:player, letter, door) { return Door { ..worn, keeper: :player } }
+  if @wins(:rival, letter, door) { return Door { ..worn, keeper: :rival } }
+  none
+}
+
 // Only the twigs that were held or taken are still there for the next night.
 pub fn Dawn.next_branch(self) -> Branch {
+  claim every letter: Letter { result.door(letter) == @door_tomorrow(letter) }
+
   var next = Branch {}
   for letter, twig in @branch.twigs {
     door = twig else continue
@@ -91,4 +157,14 @@ pub proof fn neither_colony_is_favored(played: Dawn, letter: Letter, twig: Door,
   spec swapped = Dawn { ..played, player: played.rival, rival: played.player }
   claim (played.outcome(letter, twig) == :taken(side))
     == (swapped.outcome(letter, twig) == :taken(side.other()))
+}
+
+// No brood is counted for both colonies, and a door of a colony's own never goes to the other.
+pub proof fn no_door_is_shared_or_stolen(played: Dawn, letter: Letter, door: Door, side: Side) {
+  claim not (played.wins(side, letter, door) and played.wins(side.other(), letter, door))
+  claim if played.branch.door(letter) == door
+      and door.keeper == side
+      and played.door_tomorrow(letter) is some(next) {
+    next.keeper == side
+  }
 }

@@ -49,6 +49,13 @@ pub spec fn Plan.width_at(self, letter: Letter) -> Int {
 
 pub fn Plan.heads_at(self, letter: Letter) -> Heads {
   claim result.count == @count_at(letter) and result.width == @width_at(letter)
+  claim every soldier: Soldier {
+    if @post_of(soldier) == letter { soldier <= result.widest }
+  }
+
+  claim if result.count > 0 {
+    1 <= result.widest <= soldier_count and @post_of(result.widest) == letter
+  }
 
   var heads = Heads {}
   for soldier in 1..soldier_count + 1 {
