@@ -63,8 +63,39 @@ pub fn Branch.kept_by(self, keeper: Side?) -> List<(Letter, Door)> {
   @doors().filter(((_, door)) => door.keeper == keeper)
 }
 
+// The night on which a twig with this letter arrives: D to G on the first, and T to W on the last.
+pub spec fn arrival_night(letter: Letter) -> Int? {
+  if 3 <= letter < 23 { (letter + 1) / 4 } else { none }
+}
+
+spec fn is_fresh_twig(door: Door, night: Night) -> Bool {
+  least = match night {
+    1 => 3
+    2 | 3 => 4
+    else => 5
+  }
+
+  door.keeper is none and 4 <= door.width <= 8 and least <= door.brood <= least + 3
+}
+
+// The night's four twigs are all there, and no two are the same width.
+pub spec fn Branch.has_twigs_of(self, night: Night) -> Bool {
+  every letter: Letter {
+    if arrival_night(letter) == night {
+      @door(letter) is some(twig) and is_fresh_twig(twig, night) and every other: Letter {
+        if arrival_night(other) == night and other != letter { @door(other)?.width != twig.width }
+      }
+    }
+  }
+}
+
 // Adds the night's empty twigs. Their widths all differ, and later nights have room for more brood.
 pub fn Branch.add_twigs(edit self, night: Night, edit rng: random.Rng) {
+  claim @has_twigs_of(night)
+  claim every letter: Letter {
+    if arrival_night(letter) != night { @door(letter) == (old self).door(letter) }
+  }
+
   var widths: [Width; 5] = [4, 5, 6, 7, 8]
   rng.shuffle(edit widths)
   first = homes_each + (night - 1) * twigs_per_night

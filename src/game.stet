@@ -1,7 +1,7 @@
 // A game from its first dusk to its last dawn. The computer's plan is private to this module, and
 // leaves it only in the report of a night that has been played.
 import random
-import ./branch { Branch, Night, Side, night_count }
+import ./branch { Branch, Letter, Night, Side, arrival_night, night_count }
 import ./dawn { Dawn }
 import ./orders { Order }
 import ./plan { Plan, Soldier }
@@ -23,13 +23,30 @@ pub type Game {
 }
   claim @commitment.choice.plan.is_legal(@branch, :rival)
   claim @draft.fits(@branch, :player)
+  claim @branch.has_twigs_of(@night)
+  claim has_nothing_after(@branch, @night)
 
-pub fn Game.new(seed: u64) -> Game { dusk(seed, 1, Branch {}, Score {}) }
+// The letters of later nights' twigs are free, so that those won't replace a nest.
+spec fn has_nothing_after(branch: Branch, night: Int) -> Bool {
+  every letter: Letter {
+    if arrival_night(letter) is some(arrival) and arrival > night { branch.door(letter) is none }
+  }
+}
+
+pub fn Game.new(seed: u64) -> Game {
+  claim result.night == 1 and not result.is_over and result.seed == seed
+  claim result.score.player == 0 and result.score.rival == 0
+  claim every soldier: Soldier { result.draft.post_of(soldier) is none }
+
+  dusk(seed, 1, Branch {}, Score {})
+}
 
 // Begins a night. The computer commits here, before there's any draft that it could look at.
 // The twigs and the computer have their own streams of random numbers, so a seed gives the same
 // twigs however it's played. Stream 0 is left for hints.
 fn dusk(seed: u64, night: Night, take branch: Branch, score: Score) -> Game {
+  proved require has_nothing_after(branch, night)
+
   var twig_rng = random.stream(seed, night), rival_rng = random.stream(seed, night_count + night)
   branch.add_twigs(night, edit twig_rng)
   mix = strategy.build_mix(branch, :rival, edit rival_rng)
@@ -86,6 +103,35 @@ pub fn Game.play_night(edit self) -> Report {
       result.dawn.plan_of(side).post_of(soldier) is some(letter)
         and result.dawn.branch.door(letter) is some(door)
         and soldier <= door.width
+    }
+  }
+
+  // Each colony gains just the brood behind the doors that it won, and the report agrees.
+  claim if succeeds {
+    @score.player == old @score.player + result.dawn.brood_won(:player)
+      and @score.rival == old @score.rival + result.dawn.brood_won(:rival)
+      and result.score == @score
+  }
+
+  // The game ends after five nights, and each of the others is followed by a fresh start.
+  claim if succeeds {
+    result.night == old @night and @is_over == (result.night == 5)
+  }
+
+  claim if succeeds and not @is_over {
+    @night == old @night + 1
+      and @seed == old @seed
+      and every soldier: Soldier { @draft.post_of(soldier) is none }
+  }
+
+  // All that the dawn left is there the next night, and the only other doors are the new twigs.
+  claim if succeeds and not @is_over {
+    every letter: Letter {
+      if arrival_night(letter) == @night {
+        result.dawn.door_tomorrow(letter) is none
+      } else {
+        @branch.door(letter) == result.dawn.door_tomorrow(letter)
+      }
     }
   }
 
