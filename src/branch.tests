@@ -18,3 +18,16 @@ test "each night adds four empty twigs of different widths, under new letters" (
     expect added.all(((_, door)) => door.keeper is none and 4 <= door.width <= 8)
   }
 }
+
+test "any twig can have any width, and any brood in its night's range" {
+  (night, least) = each((1, 3), (2, 4), (3, 4), (4, 5), (5, 5))
+  var seen = Set<(Letter, Door)>()
+  for seed in 0..400 {
+    var branch = Branch {}, rng = random.new(seed)
+    branch.add_twigs(night, edit rng)
+    seen.extend(branch.kept_by(none))
+  }
+
+  expect seen.size == 4 * 5 * 4  // That's letters, widths and broods.
+  expect seen.all(((_, door)) => least <= door.brood <= least + 3)
+}

@@ -1,3 +1,4 @@
+import ./branch { Door }
 import ./helpers { plan_of }
 
 fn play(edit game: Game, line: Str) -> Report {
@@ -34,6 +35,27 @@ test "the computer plays the same plan whatever the player does" {
   restless.clear_draft()
   expect play(edit restless, "d1 e2 f3 g4 b5 c6").dawn.rival
     == play(edit calm, stay_home).dawn.rival
+}
+
+// Plays a whole game, at home or by hints, and returns each night's empty twigs.
+fn twigs_by_night(seed: u64, takes_hints: Bool = false) -> List<List<Door>> {
+  var game = Game.new(seed), rng = random.new(0), nights = List<List<Door>>()
+  while not game.is_over {
+    nights.push(game.branch.kept_by(none).map(((_, door)) => door))
+    if takes_hints { game.take_hint(edit rng) } else { game.give_orders(orders.parse(stay_home)) }
+    _ = game.play_night()
+  }
+
+  nights
+}
+
+test "a seed gives the same twigs however it's played" {
+  expect twigs_by_night(2) == twigs_by_night(2, takes_hints: true)
+}
+
+test "the twigs differ from night to night, and from seed to seed" {
+  nights = twigs_by_night(1) + twigs_by_night(2)
+  expect Set.of(nights.map(twigs => twigs.map(twig => twig.width))).size == 10
 }
 
 test "a hint gives nothing away about the computer's plan" {

@@ -88,6 +88,30 @@ test "the computer commits before any line is typed, and each line is answered" 
   })
 }
 
+test "seed 3 plays the README's example" with scenarios {
+  with_tool(() => {
+    expect run_command("--seed 3", input: "d14 f26 g5 a3\ngo\n").stdout.contains("""
+      Empty    D twig  (14444)      (22...)        You took it: +5
+               E twig   -           (4444)         Rival took it: +4
+               F twig  (22666666)    -             You took it: +4
+               G twig  (55555.)     (155555)       Rival took it: +5
+      """)
+  })
+}
+
+// With the seed, the player could look up the rival's plan in a second game.
+test "each game has a new seed, which is printed only at the end" with scenarios {
+  with_tool(() => {
+    input = "help\nlook\nhint\nmix\ngo\nmix\n"
+    (played, some(ending)) =
+      run_command("", input: input).stdout.cut_text("--seed ") else panic("no seed")
+    seed = ending.trim_suffix(".\n")
+    expect not played.contains(seed)
+    expect run_command("--seed {seed}", input: input).stdout.starts_with(played)
+    expect not run_command("", input: input).stdout.starts_with(played)
+  })
+}
+
 test "a bad seed is refused" with scenarios {
   with_tool(() => { expect run_command("--seed twig").exit_code == 2 })
 }
