@@ -1,5 +1,6 @@
 import ./branch { Door }
 import ./helpers { plan_of }
+import ./yardstick { brood_given_away }
 
 fn play(edit game: Game, line: Str) -> Report {
   game.give_orders(orders.parse(line))
@@ -37,16 +38,20 @@ test "the computer plays the same plan whatever the player does" {
     == play(edit calm, stay_home).dawn.rival
 }
 
-// Plays a whole game, at home or by hints, and returns each night's empty twigs.
-fn twigs_by_night(seed: u64, takes_hints: Bool = false) -> List<List<Door>> {
-  var game = Game.new(seed), rng = random.new(0), nights = List<List<Door>>()
+// The player either stays home every night, or plays what a hint drafts.
+fn whole_game(seed: u64, takes_hints: Bool = false) -> List<Report> {
+  var game = Game.new(seed), rng = random.new(seed), reports = List<Report>()
   while not game.is_over {
-    nights.push(game.branch.kept_by(none).map(((_, door)) => door))
     if takes_hints { game.take_hint(edit rng) } else { game.give_orders(orders.parse(stay_home)) }
-    _ = game.play_night()
+    reports.push(game.play_night())
   }
 
-  nights
+  reports
+}
+
+fn twigs_by_night(seed: u64, takes_hints: Bool = false) -> List<List<Door>> {
+  whole_game(seed, takes_hints)
+    .map(report => report.dawn.branch.kept_by(none).map(((_, door)) => door))
 }
 
 test "a seed gives the same twigs however it's played" {
@@ -66,6 +71,20 @@ test "a hint gives nothing away about the computer's plan" {
   game.take_hint(edit rng)
   other.take_hint(edit other_rng)
   expect game.draft == other.draft
+}
+
+test "with nests on the branch too, a perfect reply gains little against the mix" {
+  set_time_limit(120s)
+  seed = u64(each(0..6))
+  takes_hints = seed % 3 != 0
+  later = whole_game(seed, takes_hints)[1..].map(report => (report.dawn.branch, report.mix))
+  expect later.any(((branch, _)) => branch.kept_by(:rival).size > 3)
+  if takes_hints {
+    expect later.any(((branch, _)) => branch.kept_by(:player).size > 3)
+  }
+
+  losses = later.map(((branch, mix)) => brood_given_away(branch, :rival, mix))
+  expect losses.all(loss => loss < 1.0) and losses.sum() / 4.0 < 0.7
 }
 
 // Plays whatever would save the most brood if the rival stayed home.

@@ -1,5 +1,6 @@
 import ./dawn { Dawn }
 import ./helpers { branch_with, plan_of }
+import ./yardstick { brood_given_away }
 
 fn first_night(seed: Int) -> Branch {
   var made = Branch {}, rng = random.new(seed)
@@ -42,6 +43,20 @@ test "no legal plan gains a whole brood a night against the mix, from an even st
     expect mix.sum(choice => choice.tickets * rival_lead(start, reply, choice.plan))
       > -total_tickets(mix)
   }
+}
+
+test "the yardstick sees what staying home gives away" {
+  at_home = [Choice { plan: plan_of("XYZXYZ"), tickets: 1 }]
+  expect brood_given_away(Branch {}, :rival, at_home) == 0.0
+
+  // A reply of A5 B34 D6 gains the twig's 9 brood, and gives up only C's 6.
+  expect brood_given_away(branch_with([Door { width: 6, brood: 9 }]), :rival, at_home) >= 3.0
+}
+
+test "either colony's mix is strong when their nests differ" {
+  side = each(Side.all)
+  var rng = random.new(1)
+  expect brood_given_away(uneven(), side, build_mix(uneven(), side, edit rng)) < 0.7
 }
 
 // Seed 7 has such a plan, as the strongest fits for its two richest twigs use different soldiers.

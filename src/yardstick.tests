@@ -1,0 +1,56 @@
+// Measures how strong a mix is. It scores plans by the dawn's rules, and uses none of the
+// computer's shortcuts.
+import ./branch { Branch, Side }
+import ./dawn { Dawn, strength }
+import ./plan { Plan, legal_plans }
+import ./strategy { Choice }
+
+fn night_of(branch: Branch, side: Side, ours: Plan, theirs: Plan) -> Dawn {
+  match side {
+    :player => Dawn { branch, player: ours, rival: theirs }
+    :rival => Dawn { branch, player: theirs, rival: ours }
+  }
+}
+
+fn lead(branch: Branch, side: Side, ours: Plan, theirs: Plan) -> Int {
+  night = night_of(branch, side, ours, theirs)
+  night.brood_saved(side) - night.brood_saved(side.other())
+}
+
+// For each way of pushing at the empty twigs, keeps the plan that saves the most if it's unopposed.
+fn plans_worth_playing(branch: Branch, side: Side) -> List<Plan> {
+  twigs = branch.kept_by(none)
+  legal_plans(branch, side)
+    .group_by(plan => twigs.map(((letter, door)) => strength(plan.heads_at(letter), door)))
+    .filter_map((_, plans) => {
+      plans.max_by(plan => night_of(branch, side, plan, Plan {}).brood_saved(side))
+    })
+}
+
+// Returns a lead that no mix can be sure to beat. It builds up a mix of replies, and returns what
+// the best answer to that would get. A poor mix of replies can only overstate it.
+fn most_that_can_be_ensured(branch: Branch, side: Side, replies: [Plan]) -> F64 {
+  rounds = 5000
+  leads = plans_worth_playing(branch, side)
+    .map(plan => replies.map(reply => lead(branch, side, plan, reply)))
+  var by_plan = List.filled(leads.size, 0), by_reply = List.filled(replies.size, 0)
+  for _ in 0..rounds {
+    best_plan = by_plan.find_max_by(total => total) else panic("no plan")
+    for index, edit total in by_reply { total += leads[best_plan][index] }
+    best_reply = by_reply.find_min_by(total => total) else panic("no plan")
+    for index, edit total in by_plan { total += leads[index][best_reply] }
+  }
+
+  F64(by_plan.max() else panic("no plan")) / F64(rounds)
+}
+
+// Returns how much more brood a perfect reply gains against this mix than against a perfect one.
+pub fn brood_given_away(branch: Branch, side: Side, mix: [Choice]) -> F64 {
+  replies = plans_worth_playing(branch, side.other())
+  leads = replies.map(reply => {
+    mix.sum(choice => choice.tickets * lead(branch, side, choice.plan, reply))
+  })
+
+  ensured = F64(leads.min() else panic("no plan")) / F64(mix.sum(choice => choice.tickets))
+  most_that_can_be_ensured(branch, side, replies) - ensured
+}
