@@ -22,6 +22,7 @@ pub type Game {
   commitment: Commitment,
 }
   claim @commitment.choice.plan.is_legal(@branch, :rival)
+  claim @commitment.mix.has(@commitment.choice)
   claim @draft.fits(@branch, :player)
   claim @branch.has_twigs_of(@night)
   claim has_nothing_after(@branch, @night)
@@ -46,6 +47,11 @@ pub fn Game.new(seed: u64) -> Game {
 // twigs however it's played. Stream 0 is left for hints.
 fn dusk(seed: u64, night: Night, take branch: Branch, score: Score) -> Game {
   proved require has_nothing_after(branch, night)
+
+  // It draws once from the mix that it built for this branch, and commits to what it drew.
+  claim strategy.build_mix(branch: result.branch, side: :rival) returned result.commitment.mix
+  claim strategy.draw(mix: result.commitment.mix) returned result.commitment.choice
+  claim strategy.draw.calls.size == 1
 
   var twig_rng = random.stream(seed, night), rival_rng = random.stream(seed, night_count + night)
   branch.add_twigs(night, edit twig_rng)
@@ -96,6 +102,9 @@ pub fn Game.play_night(edit self) -> Report {
   }
 
   claim if succeeds { result.dawn.rival.is_legal(old @branch, :rival) }
+  claim if succeeds {
+    result.mix == old @commitment.mix and result.tickets == old @commitment.choice.tickets
+  }
 
   // Every soldier of both colonies is at a doorway, and no head is too wide for its hole.
   claim if succeeds {

@@ -65,12 +65,47 @@ test "the twigs differ from night to night, and from seed to seed" {
 
 test "a hint gives nothing away about the computer's plan" {
   var game = Game.new(1), rng = random.new(1)
-  var other = Game { ..game, commitment: Commitment { mix: [], choice: game.commitment.mix[1] } }
+  second = game.commitment.mix[1]
+  var other = Game { ..game, commitment: Commitment { mix: [second], choice: second } }
   var other_rng = copy rng
   expect other.commitment.choice != game.commitment.choice
   game.take_hint(edit rng)
   other.take_hint(edit other_rng)
   expect game.draft == other.draft
+}
+
+test "on every night, the likeliest plan is played about as often as its share says" {
+  set_time_limit(120s)
+  games = List.filled_by(30, seed => whole_game(u64(seed)))
+  for night in 0..5 {
+    reports = games.map(game => game[night])
+    played = reports.count(report => report.dawn.rival == report.mix[0].plan)
+    due = reports.sum(
+      report => F64(report.mix[0].tickets) / F64(strategy.total_tickets(report.mix))
+    )
+
+    // In 30 fair draws, the standard deviation is under 2.75.
+    expect (F64(played) - due).abs() < 7.0
+    expect due < 18.0
+  }
+}
+
+test "the same twigs under other seeds don't bring the same plan" {
+  twigs = Game.new(3).branch  // Here the likeliest of about six plans has half the tickets.
+  var plans = List<Plan>(), seed: u64 = 0
+  while plans.size < 12 {
+    // This finds the seeds that have those twigs, without the cost of starting a game for each.
+    seed += 1
+    var branch = Branch {}, rng = random.stream(seed, 1)
+    branch.add_twigs(1, edit rng)
+    if branch != twigs { continue }
+
+    var game = Game.new(seed)
+    expect game.branch == twigs
+    plans.push(play(edit game, stay_home).dawn.rival)
+  }
+
+  expect Set.of(plans).size >= 3
 }
 
 test "with nests on the branch too, a perfect reply gains little against the mix" {

@@ -101,11 +101,27 @@ pub fn build_mix(branch: Branch, side: Side, edit rng: random.Rng) -> List<Choic
 
 pub fn total_tickets(mix: [Choice]) -> Int { mix.sum(choice => choice.tickets) }
 
+// The tickets are numbered from 0, and each choice in turn holds as many as its share.
+spec fn holds_ticket(mix: [Choice], index: Int, ticket: Int) -> Bool {
+  0 <= index < mix.size
+    and 0 <= ticket - mix[..index].sum(choice => choice.tickets) < mix[index].tickets
+}
+
 pub fn draw(mix: [Choice], edit rng: random.Rng) -> Choice {
   claim mix.has(result)
 
+  // One ticket is drawn from all that there are, and its holder is the answer.
+  claim random.Rng.below.calls.size == 1
+  claim before random.Rng.below(_, count) { count == mix.sum(choice => choice.tickets) }
+  claim any random.Rng.below returned drawn {
+    any index in 0..mix.size { result == mix[index] and holds_ticket(mix, index, drawn) }
+  }
+
   var ticket = rng.below(total_tickets(mix))
-  for choice in mix {
+  spec first = ticket
+  for done, choice in mix {
+    invariant 0 <= ticket == first - mix[..done].sum(earlier => earlier.tickets)
+
     if ticket < choice.tickets { return choice }
     ticket -= choice.tickets
   }
