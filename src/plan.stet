@@ -143,14 +143,33 @@ spec fn Plan.posts_just_from(self, first: Int) -> Bool {
   every soldier: Soldier { (@post_of(soldier) is none) == (soldier < first) }
 }
 
+// This soldier and the wider ones stand as they do in the whole plan.
+spec fn Plan.agrees_from(self, whole: Plan, first: Int) -> Bool {
+  every soldier: Soldier {
+    if soldier >= first { @post_of(soldier) == whole.post_of(soldier) }
+  }
+}
+
+spec fn has_start_of(plans: [Plan], whole: Plan, first: Int) -> Bool {
+  any plan in plans { plan.agrees_from(whole, first) }
+}
+
 // Lists every legal plan. There are usually some tens of thousands.
 pub fn legal_plans(branch: Branch, side: Side) -> List<Plan> {
   claim every plan in result { plan.is_legal(branch, side) }
+  claim every plan: Plan {
+    if plan.is_legal(branch, side) { result.has(plan) }
+  }
 
   var plans: List<Plan> = [Plan {}]
 
   // The widest heads have the fewest choices, so starting with them keeps the lists short.
   for soldier in reverse 1..soldier_count + 1 {
+    invariant every plan in plans { plan.fits(branch, side) and plan.posts_just_from(soldier) }
+    invariant every whole: Plan {
+      if whole.is_legal(branch, side) { has_start_of(plans, whole, soldier) }
+    }
+
     plans = with_soldier_posted(plans, branch, side, soldier)
   }
 
@@ -164,10 +183,31 @@ fn with_soldier_posted(plans: [Plan], branch: Branch, side: Side, soldier: Soldi
   }
 
   claim every plan in result { plan.fits(branch, side) and plan.posts_just_from(soldier) }
+  claim every whole: Plan {
+    if whole.is_legal(branch, side) and has_start_of(plans, whole, soldier + 1) {
+      has_start_of(result, whole, soldier)
+    }
+  }
 
   var extended = List<Plan>()
-  for plan in plans {
+  for done, plan in plans {
+    invariant every whole: Plan {
+      if whole.is_legal(branch, side) and has_start_of(plans[..done], whole, soldier + 1) {
+        has_start_of(extended, whole, soldier)
+      }
+    }
+
     for letter in 0..letter_count {
+      invariant every whole: Plan {
+        if whole.is_legal(branch, side)
+            and (has_start_of(plans[..done], whole, soldier + 1)
+              or (plan.agrees_from(whole, soldier + 1)
+                and whole.post_of(soldier) is some(post)
+                and post < letter)) {
+          has_start_of(extended, whole, soldier)
+        }
+      }
+
       if plan.obstacle(branch, side, soldier, letter) is none {
         extended.push(plan.with_post(soldier, letter))
       }
