@@ -6,7 +6,7 @@
 import random
 import ./branch { Branch, Door, Letter, Side }
 import ./dawn { strength }
-import ./plan { Plan, legal_plans }
+import ./plan { Plan, legal_plans, staying_home_is_legal }
 
 const rehearsals = 2000
 
@@ -26,7 +26,9 @@ data Candidate { plan: Plan, brood_held: Int, strengths: List<Int> }
 // That leaves about a hundred.
 fn candidates(branch: Branch, side: Side) -> List<Candidate> {
   claim every candidate in result { candidate.plan.is_legal(branch, side) }
+  claim result.size > 0
 
+  proof staying_home_is_legal(branch)
   own = branch.kept_by(side)
   twigs = branch.kept_by(none)
   var best = Map<List<Int>, Candidate>()
@@ -55,6 +57,8 @@ fn margin(ours: Candidate, theirs: Candidate, twigs: [(Letter, Door)]) -> Int {
 
 // `totals` has each candidate's margins, added up over the rehearsals so far.
 fn best_answer(totals: [Int], rehearsal: Int, edit rng: random.Rng) -> Int {
+  proved require totals.size > 0
+
   scores = totals.map(total => total + rng.below(whim * rehearsal))
   scores.find_max_by(score => score) else panic("staying home is always a candidate")
 }
@@ -66,10 +70,15 @@ fn rehearse(
   twigs: [(Letter, Door)],
   edit rng: random.Rng,
 ) -> List<Int> {
+  proved require ours.size > 0 and theirs.size > 0
+  claim result.size == ours.size and result.sum() == rehearsals
+
   margins = ours.map(our => theirs.map(their => margin(our, their, twigs)))
   var picks = List.filled(ours.size, 0)
   var our_totals = List.filled(ours.size, 0), their_totals = List.filled(theirs.size, 0)
   for rehearsal in 1..=rehearsals {
+    invariant picks.size == ours.size and picks.sum() == rehearsal - 1
+
     our_pick = best_answer(our_totals, rehearsal, edit rng)
     picks[our_pick] += 1
     for index, edit total in their_totals { total -= margins[our_pick][index] }
@@ -87,6 +96,7 @@ pub data Choice { plan: Plan, tickets: Int }
 // Returns a range of strong plans, with the likeliest first.
 pub fn build_mix(branch: Branch, side: Side, edit rng: random.Rng) -> List<Choice> {
   claim every choice in result { choice.plan.is_legal(branch, side) }
+  claim result.size > 0 and every choice in result { choice.tickets > 0 }
 
   ours = candidates(branch, side)
   picks = rehearse(ours, candidates(branch, side.other()), branch.kept_by(none), edit rng)
@@ -108,6 +118,7 @@ spec fn holds_ticket(mix: [Choice], index: Int, ticket: Int) -> Bool {
 }
 
 pub fn draw(mix: [Choice], edit rng: random.Rng) -> Choice {
+  proved require mix.size > 0 and every choice in mix { choice.tickets > 0 }
   claim mix.has(result)
 
   // One ticket is drawn from all that there are, and its holder is the answer.
