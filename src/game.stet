@@ -27,6 +27,11 @@ pub type Game {
   claim @branch.has_twigs_of(@night)
   claim has_nothing_after(@branch, @night)
 
+  // No command, even one that's added later, changes the commitment or the branch during a night.
+  claim every method {
+    if @night == old @night { @commitment == old @commitment and @branch == old @branch }
+  }
+
 // The letters of later nights' twigs are free, so that those won't replace a nest.
 spec fn has_nothing_after(branch: Branch, night: Int) -> Bool {
   every letter: Letter {
@@ -83,6 +88,18 @@ pub fn Game.take_hint(edit self, edit rng: random.Rng) {
 
   mix = strategy.build_mix(@branch, :player, edit rng)
   @draft = strategy.draw(mix, edit rng).plan
+}
+
+// Two games with the same branch give the same hint, whatever the computer has committed to in
+// each. Nothing calls this, since it's here to be proved.
+pub fn hint_keeps_the_secret(take game: Game, take other: Game, edit rng: random.Rng) -> Bool {
+  claim result
+
+  if game.branch != other.branch { return true }
+  var other_rng = copy rng
+  game.take_hint(edit rng)
+  other.take_hint(edit other_rng)
+  game.draft == other.draft
 }
 
 // `score` includes this night, and `tickets` is the share of `mix` that the rival's plan had.
