@@ -1,5 +1,6 @@
 // These tests run the real main on a simulated machine.
 import server/scenarios { becomes_true, run_command, start_command }
+import ./plan { Plan, legal_plans }
 import ./referee
 
 fn with_tool(scene: fn()) { scenarios.run(main, autostart: false, scene) }
@@ -36,11 +37,68 @@ test "a referee agrees with every night that's printed" with scenarios {
   })
 }
 
+// Gives one order for each soldier, in a random order, as in "d4 a1 d2 …".
+fn scattered_orders(plan: Plan, edit rng: random.Rng) -> Text {
+  var words = List.filled_by(6, index => {
+    "{Char(u8('a' + (plan.posts[index] else panic("nobody is waiting"))))}{index + 1}"
+  })
+
+  rng.shuffle(edit words)
+  words.join(" ")
+}
+
+test "any legal plan can be typed over any draft, and is the one that's played" with scenarios {
+  set_time_limit(120s)
+  seed = u64(each(0..8))
+  var game = Game.new(seed), rng = random.new(seed), input = "", plans = List<Plan>()
+  while not game.is_over {
+    legal = legal_plans(game.branch, :player)
+    [first, chosen] = rng.sample(legal, 2) else panic("there are many plans")
+    line = scattered_orders(chosen, edit rng)
+    input.add("{scattered_orders(first, edit rng)}\n{line}\na1 x2\n\ngo\n")
+    plans.push(chosen)
+    game.give_orders(orders.parse(line))
+    _ = game.play_night()
+  }
+
+  with_tool(() => {
+    text = run_command("--seed {seed}", input: input).stdout
+    referee.check_game(text)
+    expect lines_starting(text, "You played").map(line => plan_in(line)) == plans
+  })
+}
+
+// Reads the plan in a line such as "You played A14 B25 C36. Nests taken: none."
+fn plan_in(line: Str) -> Plan {
+  var plan = Plan {}
+  for word in line.trim_prefix("You played ").cut('.').0.words() {
+    for digit in word[1..].bytes { plan.posts[digit - '1'] = Int(word[0] - 'A') }
+  }
+
+  plan
+}
+
 test "refused lines and second thoughts don't change the night" with scenarios {
   with_tool(() => {
     fumbled = transcript("d1\nCLEAR\n\nwhat\nb25\r\ngo\nc3 a6\nlook\nhelp\n A14 c36\n Go \n")
     expect fumbled.contains("Still waiting: 1 3 4 6\n6 is too wide for door A.\n")
     expect fumbled.cut_text("=== Dawn").1 == transcript(night_at_home).cut_text("=== Dawn").1
+  })
+}
+
+// Returns what the last of these lines is answered with.
+fn answer(earlier: Str, line: Str) -> Text {
+  start = transcript(earlier).cut_text("You leave the branch.").0.size
+  transcript("{earlier}{line}\n")[start..].cut_text("You leave the branch.").0
+}
+
+test "look, help and a blank line show things again, and clear empties the draft" with scenarios {
+  with_tool(() => {
+    draft = answer("", "a5")
+    expect draft == "  A home  (55555)      filled, for 3 brood\nWaiting for orders: 1 2 3 4 6\n"
+    expect answer("a5\n", "") == draft and answer("a5\n", "look").ends_with(draft)
+    expect answer("a5\n", "clear") == "Waiting for orders: 1 2 3 4 5 6\n"
+    expect transcript("").starts_with(answer("", "help") + answer("", "look"))
   })
 }
 

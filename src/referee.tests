@@ -42,15 +42,86 @@ fn push_at(heads: Map<Text, List<Int>>, name: Str, hole: Hole) -> (Int, Int) {
   if widths.sum() == hole.width { (widths.size, widths.max() else 0) } else { (0, 0) }
 }
 
+fn check_homes_and_twigs(holes: Map<Text, Hole>, night: Int) {
+  for index, (brood, width) in [(3, 5), (5, 7), (6, 9)] {
+    expect holes.get("ABC"[index..index + 1]) == Hole { group: "Yours", brood, width }
+    expect holes.get("XYZ"[index..index + 1]) == Hole { group: "Rival's", brood, width }
+  }
+
+  twigs = holes.values().filter(hole => hole.group == "Empty")
+  least = [3, 4, 4, 5, 5][night - 1]
+  expect twigs.size == 4 and Set.of(twigs.map(twig => twig.width)).size == 4
+  expect twigs.all(twig => 4 <= twig.width <= 8 and least <= twig.brood <= least + 3)
+}
+
+// Draws a colony's heads in a doorway, as in (22333..), or nothing if it has none there.
+fn picture(heads: Map<Text, List<Int>>, name: Str, hole: Hole) -> Text {
+  widths = heads.get(name) else return ""
+  drawn = widths.map(width => "{width}".repeat(width)).join("")
+  "({drawn}{".".repeat(hole.width - widths.sum())})"
+}
+
+// The last draft that was shown has to be the plan that was played.
+fn check_draft(dusk: Str, holes: Map<Text, Hole>, heads: Map<Text, List<Int>>) {
+  lines = dusk.trim_end().lines()
+  expect lines[lines.size - 1].starts_with("Everyone has a doorway.")
+  for row in lines[..lines.size - 1].last_items(heads.size) {
+    name = row[2..3]
+    hole = holes.get(name) else panic("no door for {row}")
+    gap = hole.width - (heads.get(name) else panic("nobody went to {row}")).sum()
+    expect row[10..23].trim() == picture(heads, name, hole)
+    expect row[23..] == if gap == 0 { "filled, for {hole.brood} brood" } else { "a gap of {gap}" }
+  }
+}
+
+fn verdict_at(heads: [Map<Text, List<Int>>], name: Str, hole: Hole) -> Text {
+  (yours, rivals) = (push_at(heads[0], name, hole), push_at(heads[1], name, hole))
+  is_home = "ABCXYZ".contains(name)
+  if yours == rivals {
+    if hole.group != "Empty" {
+      return if is_home { "raided" } else { "raided, and lost" }
+    }
+
+    return if yours.0 == 0 { "nobody took it" } else { "deadlock: nobody took it" }
+  }
+
+  deed = if hole.group == "Empty" {
+    ["took it", "took it, two heads to one", "took it with a wider head"][min(yours.0, rivals.0)]
+  } else if hole.width == 9 and not is_home {
+    "held it, then it split"
+  } else {
+    "held it"
+  }
+
+  "{if yours > rivals { "You" } else { "Rival" }} {deed}: +{hole.brood}"
+}
+
+// The dawn's table has a row for each door, with both colonies' heads and what came of them.
+fn check_table(dawn: Str, holes: Map<Text, Hole>, heads: [Map<Text, List<Int>>]) {
+  rows = dawn.cut_text("\n\n").0.lines()[2..].map(row => "{row}")
+  expect rows.map(row => "{row[9..10]}") == holes.keys()
+  for row in rows {
+    name = row[9..10]
+    hole = holes.get(name) else panic("no door for {row}")
+    expect row[17..30].trim_chars(blank_or_dash) == picture(heads[0], name, hole)
+    expect row[30..43].trim_chars(blank_or_dash) == picture(heads[1], name, hole)
+    expect row[45..] == verdict_at(heads, name, hole)
+  }
+}
+
+const blank_or_dash = ascii_set(" -")
+
 // Checks all five nights of a game's output.
 pub fn check_game(transcript: Str) {
   nights = transcript.split_text("=== Night ").list()
   expect nights.size == 6
   var totals = [0, 0], nests = Map<Text, Hole>()
-  for night in nights[1..] {
+  for index, night in nights[1..] {
     (dusk, some(dawn)) = night.cut_text("=== Dawn") else panic("no dawn")
+    expect dusk.starts_with("{index + 1} of 5 ") and dawn.starts_with(" after night {index + 1} ")
     expect dusk.contains("Brood saved: you {totals[0]}, rival {totals[1]} ")
     holes = holes_in(dusk.cut_text("The rival has committed").0)
+    check_homes_and_twigs(holes, index + 1)
     expect holes.count((_, hole) => hole.group != "Empty") == 6 + nests.size
     for name, nest in nests { expect holes.get(name) == nest }
     nests.clear()
@@ -58,6 +129,8 @@ pub fn check_game(transcript: Str) {
     groups = ["Yours", "Rival's"]
     summaries = [summary(dawn, "You"), summary(dawn, "Rival")]
     heads = List.filled_by(2, side => checked_heads(summaries[side][0], holes, groups[side]))
+    check_draft(dusk, holes, heads[0])
+    check_table(dawn, holes, heads)
     for side in 0..2 {
       var saved = 0, taken = List<Text>()
       for name, hole in holes {
@@ -76,5 +149,8 @@ pub fn check_game(transcript: Str) {
     }
   }
 
-  expect transcript.contains("\nBrood saved: you {totals[0]}, rival {totals[1]}. ")
+  ending = ["The rival colony wins.", "It's a draw", "Your colony wins!"][(totals[0]
+      - totals[1]).sign()
+    + 1]
+  expect transcript.contains("\nBrood saved: you {totals[0]}, rival {totals[1]}. {ending}")
 }
