@@ -127,6 +127,23 @@ test "mix shows only a night that's over" with scenarios {
   })
 }
 
+test "mix shows the latest night, and marks the plan that the rival played" with scenarios {
+  with_tool(() => {
+    nights = night_at_home.repeat(3)
+    played =
+      lines_starting(transcript(nights), "Rival played")[2].trim_prefix("Rival played ").cut('.').0
+    shown = answer(nights, "mix")
+    expect shown.starts_with("On night 3, ") and shown.contains("%  {played}  <- played\n")
+  })
+}
+
+test "asking for another hint can give another plan" with scenarios {
+  with_tool(() => {
+    drafts = transcript("hint\n".repeat(20)).split_text("Everyone has a doorway.").list()
+    expect Set.of(drafts[1..20].map(draft => "{draft}")).size >= 2
+  })
+}
+
 test "quit and the end of the input both leave the game, and reveal no plan" with scenarios {
   with_tool(() => {
     text = transcript("quit\n{night_at_home}")

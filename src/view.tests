@@ -30,6 +30,11 @@ test "dusk shows each door, whose it is and what fills it" {
     """
 }
 
+test "the fits for every width that a door can have" {
+  expect [4, 5, 6, 7, 8, 9].map(width => exact_fits(Door { width, brood: 3 }))
+    == ["1+3  4", "1+4  2+3  5", "1+5  2+4  6", "1+6  2+5  3+4", "2+6  3+5", "3+6  4+5"]
+}
+
 test "a draft shows the heads to scale, and who is waiting" {
   expect draft(plan_of("-FBF--"), example()) == """
       B home  (333....)    a gap of 4
