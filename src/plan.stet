@@ -165,7 +165,6 @@ pub fn legal_plans(branch: Branch, side: Side) -> List<Plan> {
 
   // The widest heads have the fewest choices, so starting with them keeps the lists short.
   for soldier in reverse 1..soldier_count + 1 {
-    invariant every plan in plans { plan.fits(branch, side) and plan.posts_just_from(soldier) }
     invariant every whole: Plan {
       if whole.is_legal(branch, side) { has_start_of(plans, whole, soldier) }
     }
@@ -191,6 +190,7 @@ fn with_soldier_posted(plans: [Plan], branch: Branch, side: Side, soldier: Soldi
 
   var extended = List<Plan>()
   for done, plan in plans {
+    // No legal plan is lost: if an earlier plan was the start of one, so is some extended plan.
     invariant every whole: Plan {
       if whole.is_legal(branch, side) and has_start_of(plans[..done], whole, soldier + 1) {
         has_start_of(extended, whole, soldier)
