@@ -102,6 +102,22 @@ test "look, help and a blank line show things again, and clear empties the draft
   })
 }
 
+test "each refusal says why, and leaves the draft as it was" with scenarios {
+  (line, reason) = each(
+    ("b5 c", "Type a door's letter and its soldiers, as in a5 or a5 b34, or type help."),
+    ("b5 c7", "There's no soldier 7. Yours are 1 to 6."),
+    ("b5 c5", "You named soldier 5 twice, and it can stand in just one place."),
+    ("b5 m1", "There's no door M tonight."),
+    ("b5 x1", "Door X is the rival's. Choose one of yours, or an empty twig."),
+    ("b5 c123", "At most two heads can share door C."),
+    ("b5 a6", "6 is too wide for door A."),
+  )
+
+  with_tool(() => {
+    expect answer("a5\n", "{line}\n") == "{reason}\n{answer("a5\n", "")}"
+  })
+}
+
 test "a line that names a door twice is carried out whole or not at all" with scenarios {
   with_tool(() => {
     expect run_command("--seed 3", input: "g3 g4\n\n").stdout
