@@ -29,18 +29,46 @@ The computer lists every legal plan for both colonies, and rehearses the night 2
 side answering what the other has played so far. It then draws one of the plans that kept coming up.
 
 ## How it's checked
-Proved:
-- In a night that's played, every soldier of both colonies is at exactly one doorway, which is its
-  colony's own or an empty twig's. No head or pair is too wide for its hole, and at most two share it.
-- Nobody holds or takes a door without filling it exactly. A door of your own that you fill holds,
-  and a twig that only you fill is yours. A contest for a twig favors neither colony.
-- The plan that the computer plays is the one it had at dusk. Orders, `hint` and `clear` change only
-  your draft, and refused orders or a refused `go` change nothing.
-- Staying home is always a legal plan, and `go` accepts any legal draft.
+### Proved
+- **Plans.** In a night that's played, every soldier of both colonies is at exactly one doorway,
+  which is its colony's own or an empty twig's. No head or pair is too wide for its hole, and at most
+  two share it. Staying home is always a legal plan, and `go` accepts any legal draft.
+- **Orders.** A line is accepted just when it's well formed, names no soldier twice, and the soldiers
+  that it names fit their doors by themselves. Each of them then stands at the door that it was sent
+  to. Any other soldier stays put, unless its doorway is now too full, and then it's waiting. Orders,
+  `hint` and `clear` change only your draft, and refused orders or a refused `go` change nothing.
+- **Doors.** Nobody holds or takes a door without filling it exactly. A door of your own that you
+  fill holds, and a twig that only you fill is yours. If both fill it, a pair beats a lone head, then
+  the widest head wins, and equal fits get nothing. The rule favors neither colony.
+- **Score.** Both start at 0, and each night a colony gains just the brood behind the doors that it
+  held or took. No door counts for both. The game ends after the fifth night.
+- **Nests.** The next night has the same homes, each twig or nest that was won, 1 wider unless it
+  split, and four new twigs, and nothing else. Those have different widths and the brood that
+  NOTES.md gives for that night, and never replace a nest.
+- **The commitment.** The plan that the computer plays is the one it had at dusk, and no command
+  changes it during the night. A hint is the same whatever it has committed to.
+- **The mix.** The list of legal plans leaves none out, and the computer's mix is never empty. Each
+  plan in it holds some tickets, and the computer draws one ticket and commits to that ticket's plan.
 
 The computer can't see your plan, since it chooses from the branch and the seed before the night's
-draft exists.
+draft exists. Its plan is private to src/game.stet, so nothing else can print it before dawn.
 
-Only tested: how lines are read and which soldiers they move, which of two fits wins a twig, the
-score, how nests wear and are lost, all that's printed, and that the computer finds a plan, mixes and
-plays well. A referee in the tests works whole games out again from the printed text.
+### Where the proofs stop
+- They cover the game's state, and not src/main.stet, which passes your lines to it, or
+  src/view.stet, which prints it. They take the table of homes as given.
+- They're about calls that return, so they don't rule out a crash. Overflow, indexes and that no night
+  is played after the last are checked at run time.
+- They say nothing of how random the random numbers are, or of which plans get into the mix.
+
+### Only tested
+- **All that's printed,** including the homes' sizes and the reason for a refusal. A referee works
+  whole games out again from the printed text: the last draft, both plans, each door's fate, the
+  nests, the score and the winner.
+- **That the computer plays well.** On sample first nights, and on later ones with nests, a perfect
+  reply gains less than one brood a night more than it would against a perfect mix. That isn't a
+  guarantee: in a separate measurement of 1,500 nights, the average was 0.44 and the worst was 1.02.
+  The computer usually beats a greedy player.
+- **That it mixes.** On each night, its likeliest plan is played about as often as its share says,
+  and the same twigs bring different plans under different seeds.
+- **Seeds.** The twigs vary with the seed and the night, but not with how you play. A seed replays its
+  game, and is printed only at the end.
