@@ -107,6 +107,16 @@ pub fn Plan.obstacle(
   heads = @heads_at(letter)
   if heads.count >= 2 { return :too_many }
   if heads.width + soldier > door.width { return :too_wide }
+
+  // This doorway still fits, and no other gains a head. Saying so keeps the proof quick.
+  spec joined = @with_post(soldier, letter)
+  prove joined.fits_at(branch, side, letter)
+  prove every other: Letter {
+    if other != letter {
+      joined.count_at(other) <= @count_at(other) and joined.width_at(other) <= @width_at(other)
+    }
+  }
+
   none
 }
 
