@@ -1,5 +1,5 @@
 import ./branch { Door }
-import ./helpers { plan_of }
+import ./helpers { letter, plan_of }
 import ./yardstick { brood_given_away }
 
 fn play(edit game: Game, line: Str) -> Report {
@@ -72,6 +72,27 @@ test "a hint gives nothing away about the computer's plan" {
   game.take_hint(edit rng)
   other.take_hint(edit other_rng)
   expect game.draft == other.draft
+}
+
+// With seed 287, twig G is 6 wide and holds 6 brood.
+fn wastes_soldier_six(plan: Plan, branch: Branch) -> Bool {
+  post = plan.post_of(6) else panic("nobody is waiting")
+  door = branch.door(post) else panic("no door")
+  not plan.heads_at(post).fill(door) and plan.soldiers_at(letter('G')).is_empty()
+}
+
+test "the rival doesn't leave a soldier in a gap when it could fill a twig alone" {
+  game = Game.new(287)
+  expect game.branch.door(letter('G')) == Door { width: 6, brood: 6 }
+  expect not game.commitment.mix.any(choice => wastes_soldier_six(choice.plan, game.branch))
+}
+
+test "a hint doesn't leave a soldier in a gap when it could fill a twig alone" {
+  var game = Game.new(287), rng = random.new(287)
+  for _ in 0..60 {
+    game.take_hint(edit rng)
+    expect not wastes_soldier_six(game.draft, game.branch)
+  }
 }
 
 test "on every night, the likeliest plan is played about as often as its share says" {
