@@ -1,6 +1,6 @@
 import ./dawn { Dawn }
 import ./helpers { branch_with, plan_of }
-import ./yardstick { brood_given_away }
+import ./yardstick { brood_given_away, wasteful_plans }
 
 fn first_night(seed: Int) -> Branch {
   var made = Branch {}, rng = random.new(seed)
@@ -57,6 +57,37 @@ test "either colony's mix is strong when their nests differ" {
   side = each(Side.all)
   var rng = random.new(1)
   expect brood_given_away(uneven(), side, build_mix(uneven(), side, edit rng)) < 0.7
+}
+
+test "the yardstick sees a spare soldier, a weaker fit and a home that could have held" {
+  twig = branch_with([Door { width: 5, brood: 4 }])
+  wasteful = ["XDZXYZ", "YDDZZY", "DXZDYZ"].map(posts => plan_of(posts))
+  sound = ["YXXZZY", "DYZDYZ"].map(posts => plan_of(posts))
+  mix = (wasteful + sound).map(plan => Choice { plan, tickets: 1 })
+  expect wasteful_plans(twig, :rival, mix) == wasteful
+}
+
+// Any night's twigs, with up to three nests for each colony.
+fn any_night(edit rng: random.Rng) -> Branch {
+  var nests = List<Door>()
+  for keeper in Side.all {
+    for _ in 0..rng.below(4) {
+      nests.push(Door { width: rng.between(5, 9), brood: rng.between(3, 8), keeper })
+    }
+  }
+
+  var twigs = Branch {}
+  twigs.add_twigs(rng.between(1, 5), edit rng)
+  branch_with(nests + twigs.kept_by(none).map(((_, door)) => door))
+}
+
+test "no plan in either colony's mix gives something up for nothing" {
+  set_time_limit(120s)
+  seed = each(0..20)
+  side = each(Side.all)
+  var rng = random.new(seed)
+  night = any_night(edit rng)
+  expect wasteful_plans(night, side, build_mix(night, side, edit rng)) == []
 }
 
 // Seed 7 has such a plan, as the strongest fits for its two richest twigs use different soldiers.

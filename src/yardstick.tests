@@ -27,6 +27,26 @@ fn plans_worth_playing(branch: Branch, side: Side) -> List<Plan> {
     })
 }
 
+// The brood that a plan holds behind its own doors, and then how hard it pushes for each twig.
+fn standing(branch: Branch, side: Side, plan: Plan) -> List<Int> {
+  night = night_of(branch, side, plan, Plan {})
+  held = branch.kept_by(side).sum(((letter, door)) => {
+    if night.outcome(letter, door) == :held(side) { Int(door.brood) } else { 0 }
+  })
+
+  [held] + branch.kept_by(none).map(((letter, door)) => strength(plan.heads_at(letter), door))
+}
+
+// Lists the plans of a mix that give something up for nothing. For each, some legal plan holds more
+// brood or pushes harder for a twig, and is no worse in any other way.
+pub fn wasteful_plans(branch: Branch, side: Side, mix: [Choice]) -> List<Plan> {
+  possible = Set.of(legal_plans(branch, side).map(plan => standing(branch, side, plan)))
+  mix.map(choice => choice.plan).filter(plan => {
+    ours = standing(branch, side, plan)
+    possible.any(other => other != ours and every at in 0..ours.size { other[at] >= ours[at] })
+  })
+}
+
 // Returns a lead that no mix can be sure to beat. It builds up a mix of replies, and returns what
 // the best answer to that would get. A poor mix of replies can only overstate it.
 fn most_that_can_be_ensured(branch: Branch, side: Side, replies: [Plan]) -> F64 {
