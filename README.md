@@ -17,10 +17,10 @@ seize an empty twig. Whoever saves more brood in five nights wins.
 
 Type a door's letter and its soldiers, and then `go`. With `--seed 3`, `d14 f26 g5 a3` and `go` give:
 
-    Empty    D twig  (14444)      (22...)        You took it: +5
-             E twig   -           (4444)         Rival took it: +4
+    Empty    D twig  (14444)      (14444)        deadlock: nobody took it
+             E twig   -            -             nobody took it
              F twig  (22666666)    -             You took it: +4
-             G twig  (55555.)     (155555)       Rival took it: +5
+             G twig  (55555.)      -             nobody took it
 
 `hint` drafts a strong plan for you, and `mix` shows the plans that the rival drew from last night.
 There are also `clear`, `look`, `help` and `quit`.

@@ -112,7 +112,7 @@ test "on every night, the likeliest plan is played about as often as its share s
 }
 
 test "the same twigs under other seeds don't bring the same plan" {
-  twigs = Game.new(3).branch  // Here the likeliest of about six plans has half the tickets.
+  twigs = Game.new(3).branch  // Here the likeliest of about eight plans has half the tickets.
   var plans = List<Plan>(), seed: u64 = 0
   while plans.size < 12 {
     // This finds the seeds that have those twigs, without the cost of starting a game for each.
@@ -151,9 +151,9 @@ fn greedy_plan(game: Game) -> Plan {
 }
 
 test "the computer usually beats a greedy player" {
-  set_time_limit(120s)
+  set_time_limit(300s)
   var wins = 0
-  for seed in 0..10 {
+  for seed in 0..30 {
     var game = Game.new(u64(seed))
     while not game.is_over {
       game.draft = greedy_plan(game)
@@ -163,5 +163,6 @@ test "the computer usually beats a greedy player" {
     if game.score.rival > game.score.player { wins += 1 }
   }
 
-  expect wins >= 8
+  // It wins about 85% of games, so this fails by chance for about one set of seeds in a hundred.
+  expect wins >= 21
 }

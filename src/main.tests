@@ -182,10 +182,10 @@ test "the computer commits before any line is typed, and each line is answered" 
 test "seed 3 plays the README's example" with scenarios {
   with_tool(() => {
     expect run_command("--seed 3", input: "d14 f26 g5 a3\ngo\n").stdout.contains("""
-      Empty    D twig  (14444)      (22...)        You took it: +5
-               E twig   -           (4444)         Rival took it: +4
+      Empty    D twig  (14444)      (14444)        deadlock: nobody took it
+               E twig   -            -             nobody took it
                F twig  (22666666)    -             You took it: +4
-               G twig  (55555.)     (155555)       Rival took it: +5
+               G twig  (55555.)      -             nobody took it
       """)
   })
 }

@@ -22,8 +22,14 @@ const min_tickets = rehearsals / 50
 // it pushes for each empty twig.
 data Candidate { plan: Plan, brood_held: Int, strengths: List<Int> }
 
-// Of the plans that push equally hard for every twig, only one that holds the most brood matters.
-// That leaves about a hundred.
+// It holds at least as much brood as the other, and pushes at least as hard for every twig.
+fn Candidate.is_as_good_as(self, other: Candidate) -> Bool {
+  @brood_held >= other.brood_held
+    and every index in 0..@strengths.size { @strengths[index] >= other.strengths[index] }
+}
+
+// Leaves out each plan that another is as good as, so that none gives something up for nothing.
+// That leaves about twenty.
 fn candidates(branch: Branch, side: Side) -> List<Candidate> {
   claim every candidate in result { candidate.plan.is_legal(branch, side) }
   claim result.size > 0
@@ -31,18 +37,20 @@ fn candidates(branch: Branch, side: Side) -> List<Candidate> {
   proof staying_home_is_legal(branch)
   own = branch.kept_by(side)
   twigs = branch.kept_by(none)
-  var best = Map<List<Int>, Candidate>()
+  var best = List<Candidate>()
   for plan in legal_plans(branch, side) {
     strengths = twigs.map(((letter, door)) => strength(plan.heads_at(letter), door))
     brood_held = own.sum(((letter, door)) => {
       if plan.heads_at(letter).fill(door) { Int(door.brood) } else { 0 }
     })
 
-    if best.get(strengths) is some(other) and other.brood_held >= brood_held { continue }
-    best[strengths] = Candidate { plan, brood_held, strengths }
+    candidate = Candidate { plan, brood_held, strengths }
+    if best.any(other => other.is_as_good_as(candidate)) { continue }
+    best.retain(other => not candidate.is_as_good_as(other))
+    best.push(candidate)
   }
 
-  best.values()
+  best
 }
 
 // Returns how much more brood `ours` saves than `theirs`, when they're played on the same night.
