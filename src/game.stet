@@ -27,7 +27,7 @@ pub type Game {
   claim @branch.has_twigs_of(@night)
   claim has_nothing_after(@branch, @night)
 
-  // No command, even one that's added later, changes the commitment or the branch during a night.
+  // No method, even one that's added later, changes the commitment or the branch during a night.
   claim every method {
     if @night == old @night { @commitment == old @commitment and @branch == old @branch }
   }
@@ -40,6 +40,7 @@ spec fn has_nothing_after(branch: Branch, night: Int) -> Bool {
 }
 
 pub fn Game.new(seed: u64) -> Game {
+  claim dusk.calls.size == 1 and dusk returned result
   claim result.night == 1 and not result.is_over and result.seed == seed
   claim result.score.player == 0 and result.score.rival == 0
   claim every soldier: Soldier { result.draft.post_of(soldier) is none }
@@ -149,6 +150,9 @@ pub fn Game.play_night(edit self) -> Report {
       and @seed == old @seed
       and every soldier: Soldier { @draft.post_of(soldier) is none }
   }
+
+  // The next night's plan is the one that was drawn at its dusk, and there's no second draw.
+  claim if succeeds and not @is_over { dusk.calls.size == 1 and dusk returned self }
 
   // All that the dawn left is there the next night, and the only other doors are the new twigs.
   claim if succeeds and not @is_over {
