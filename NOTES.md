@@ -8,6 +8,18 @@ SPEC.md is a short brief, so these were decided here.
   read as exact, and such a pair is refused like a head that's too wide.
 - Who gets a twig that both colonies fill? A pair beats a lone head, and of two pairs the one with
   the widest head wins. Otherwise nobody does.
+- Should the computer mix when only one plan is strong? No, it plays that one for certain. That's
+  about one night in 20,000, as on night 3 of seed 5540 if you stay home. There no reply can exploit
+  it, and the next best plan risks 5 more brood.
+- How much strength should it give up for variety? About 0.4 brood a night. On about one night in 20,
+  its plan is 1 to 3 brood worse than another, whatever you play (seed 1070, night 1), and a hint can
+  be too. A perfect player wins about 58 games in 100 and loses 31. With less variety, it would have a
+  single plan on up to one night in seven.
+- Should it play for the win on the last night? It doesn't look at the score. In about one game in
+  100, it passes up a plan that was sure to win, and then loses or draws.
+- Must its plan be safe from a player who cheats? It isn't. Replaying a seed repeats its plans. A
+  program can also find a new game's seed from two nights' twigs in about 15 seconds, which a 20-digit
+  seed in place of today's 9 digits would stop.
 
 ## Rules that must always hold
 1. Each soldier is at exactly one doorway each night.
@@ -15,7 +27,8 @@ SPEC.md is a short brief, so these were decided here.
    own that I fill always holds.
 3. The computer commits before it sees my plan, and nothing that I type changes what it committed to.
 4. Nobody, the computer included, puts a head in a hole that's too narrow for it.
-5. The computer plays strong plans, and mixes among them so that I can't count on one.
+5. The computer plays strong plans, and mixes among them so that I can't count on one. Neither it nor
+   a hint gives something up for nothing, as by leaving a soldier idle that could fill a twig.
 6. Each dawn shows both plans as they were played, and a colony scores just the brood behind the
    doors that it held or took, by the same rules for both.
 7. I always have a legal plan, and a line that's refused costs me nothing.
@@ -33,6 +46,7 @@ SPEC.md is a short brief, so these were decided here.
   matter, and a blank line shows the draft.
 - Equal totals after the last night are a draw.
 - The computer plays for tonight's margin alone. It includes plans that are nearly the best, so a
-  perfect reply gains about 0.4 brood a night on it, and a plan that nothing beats may be nearly certain.
+  perfect reply gains about 0.4 brood a night on it, and a plan that no reply can exploit may be
+  nearly certain, or very rarely certain.
 - A seed and the same moves give the same game. The seed is printed only at the end.
 - `quit` or the end of the input leaves the game with exit code 0. Nothing is saved.

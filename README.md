@@ -6,7 +6,7 @@ seize an empty twig. Whoever saves more brood in five nights wins.
 
     stet build
     tmp/main             # a new game
-    tmp/main --seed 3    # the same twigs each time
+    tmp/main --seed 3    # the same twigs each time, and the same rival if you make the same moves
 
 ## Playing
 - A door holds only if one head, or a pair, fills its width exactly. Then its brood is saved.
@@ -25,8 +25,9 @@ Type a door's letter and its soldiers, and then `go`. With `--seed 3`, `d14 f26 
 `hint` drafts a strong plan for you, and `mix` shows the plans that the rival drew from last night.
 There are also `clear`, `look`, `help` and `quit`.
 
-The computer lists every legal plan for both colonies, and rehearses the night 2,000 times, with each
-side answering what the other has played so far. It then draws one of the plans that kept coming up.
+The computer lists every legal plan for both colonies, and drops those that give something up for
+nothing. It rehearses the night 2,000 times, with each side answering what the other has played so
+far. It then draws one of the plans that kept coming up.
 
 ## How it's checked
 ### Proved
@@ -51,23 +52,28 @@ side answering what the other has played so far. It then draws one of the plans 
   plan in it holds some tickets, and the computer draws one ticket and commits to that ticket's plan.
 
 The computer can't see your plan, since it chooses from the branch and the seed before the night's
-draft exists. Its plan is private to src/game.stet, so nothing else can print it before dawn.
+draft exists.
 
 ### Where the proofs stop
 - They cover the game's state, and not src/main.stet, which passes your lines to it, or
-  src/view.stet, which prints it. They take the table of homes as given.
+  src/view.stet, which prints it. So they don't show that the computer's plan stays off the screen
+  until dawn. They take the table of homes as given.
 - They're about calls that return, so they don't rule out a crash. Overflow, indexes and that no night
   is played after the last are checked at run time.
 - They say nothing of how random the random numbers are, or of which plans get into the mix.
+  A mix of one plan meets them.
 
 ### Only tested
 - **All that's printed,** including the homes' sizes and the reason for a refusal. A referee works
   whole games out again from the printed text: the last draft, both plans, each door's fate, the
-  nests, the score and the winner.
+  nests, the score and the winner. Other tests check that `mix` shows only a night that's over, and
+  that quitting reveals no plan.
 - **That the computer plays well.** On sample first nights, and on later ones with nests, a perfect
   reply gains less than one brood a night more than it would against a perfect mix. That isn't a
-  guarantee: in a separate measurement of 1,500 nights, the average was 0.44 and the worst was 1.02.
+  guarantee: in a separate measurement of 8,000 nights, the average was 0.43 and the worst was 1.21.
   The computer usually beats a greedy player.
+- **That it wastes nothing.** On sample nights, no plan in its mix or a hint's could hold more brood,
+  or fit a twig better, at no cost elsewhere.
 - **That it mixes.** On each night, its likeliest plan is played about as often as its share says,
   and the same twigs bring different plans under different seeds.
 - **Seeds.** The twigs vary with the seed and the night, but not with how you play. A seed replays its
