@@ -1,5 +1,6 @@
-// The branch that the two colonies share: its doors, and who keeps each one.
+// The branch that the two colonies share: its doors, who keeps each one, and the level of play.
 import random
+import ./level { Level, even_level }
 
 pub const letter_count = 26
 pub const night_count = 5
@@ -43,8 +44,9 @@ pub table home_door(letter: Letter) -> Door? {
 
 pub fn is_home(letter: Letter) -> Bool { home_door(letter) is not none }
 
-// Homes never change, so only the twigs are stored.
-pub data Branch { twigs: [Door?; letter_count] = [none; letter_count] }
+// This is all that decides which plans are legal, and what they're worth. Homes never change, so
+// only the twigs are stored.
+pub data Branch { level: Level = even_level, twigs: [Door?; letter_count] = [none; letter_count] }
 
 pub fn Branch.door(self, letter: Letter) -> Door? { home_door(letter) else @twigs[letter] }
 
@@ -91,7 +93,7 @@ pub spec fn Branch.has_twigs_of(self, night: Night) -> Bool {
 
 // Adds the night's empty twigs. Their widths all differ, and later nights have room for more brood.
 pub fn Branch.add_twigs(edit self, night: Night, edit rng: random.Rng) {
-  claim @has_twigs_of(night)
+  claim @has_twigs_of(night) and @level == old @level
   claim every letter: Letter {
     if arrival_night(letter) != night { @door(letter) == (old self).door(letter) }
   }

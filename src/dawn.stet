@@ -138,8 +138,9 @@ pub spec fn Dawn.door_tomorrow(self, letter: Letter) -> Door? {
 // Only the twigs that were held or taken are still there for the next night.
 pub fn Dawn.next_branch(self) -> Branch {
   claim every letter: Letter { result.door(letter) == @door_tomorrow(letter) }
+  claim result.level == @branch.level
 
-  var next = Branch {}
+  var next = Branch { level: @branch.level }
   for letter, twig in @branch.twigs {
     door = twig else continue
     if @outcome(letter, door).holder() is some(side) and not will_split(letter, door) {

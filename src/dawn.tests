@@ -54,3 +54,8 @@ test "raided nests and twigs that nobody took are gone, but homes stay" {
   expect dawn_at(nest, "DBCABC", "XYZXYZ").next_branch() == Branch {}
   expect dawn_at(Door { ..nest, keeper: none }, "ABCABD", "XYZXYD").next_branch() == Branch {}
 }
+
+test "the level lasts from one night to the next" {
+  played = Dawn { branch: Branch { level: 1 }, player: plan_of("ABCABC"), rival: plan_of("X-Z-YZ") }
+  expect played.next_branch() == Branch { level: 1 }
+}

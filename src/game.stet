@@ -165,7 +165,7 @@ pub fn Game.play_night(edit self) -> Report {
     }
   }
 
-  waiting = @draft.soldiers_at(none)
+  waiting = @draft.waiting(@branch.level, :player)
   if not waiting.is_empty() { fail StillWaiting { soldiers: waiting } }
 
   played = Dawn { branch: @branch, player: @draft, rival: @commitment.choice.plan }

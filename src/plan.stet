@@ -1,21 +1,33 @@
 // Where a colony's soldiers stand, and the rules for where they may.
 import ./branch { Branch, Door, Letter, Side, letter_count }
+import ./level { Level, has_soldier }
 
 pub const soldier_count = 6
 
-// A soldier is known by the width of its head. Each colony has one of each.
+// A soldier is known by the width of its head. A colony has at most one of each.
 pub type Soldier = Int where 1 <= it <= soldier_count
 
-// Each soldier has one post, so none can be at two doorways. A soldier with none is still waiting.
+// Each soldier has one post, so none can be at two doorways. A soldier with none is still waiting,
+// or is one that the colony lacks.
 pub data Plan { posts: [Letter?; soldier_count] = [none; soldier_count] }
 
 pub fn Plan.post_of(self, soldier: Soldier) -> Letter? { @posts[soldier - 1] }
 
-// Lists the soldiers at a doorway, narrowest first. With none, it lists those that are waiting.
-pub fn Plan.soldiers_at(self, post: Letter?) -> List<Soldier> {
+// Lists the soldiers at a doorway, narrowest first.
+pub fn Plan.soldiers_at(self, letter: Letter) -> List<Soldier> {
   var soldiers = List<Soldier>()
   for soldier in 1..=soldier_count {
-    if @post_of(soldier) == post { soldiers.push(soldier) }
+    if @post_of(soldier) == letter { soldiers.push(soldier) }
+  }
+
+  soldiers
+}
+
+// Lists the soldiers that the colony has and that have no post, narrowest first.
+pub fn Plan.waiting(self, level: Level, side: Side) -> List<Soldier> {
+  var soldiers = List<Soldier>()
+  for soldier in 1..=soldier_count {
+    if has_soldier(level, side, soldier) and @post_of(soldier) is none { soldiers.push(soldier) }
   }
 
   soldiers
@@ -80,9 +92,11 @@ pub spec fn Plan.fits(self, branch: Branch, side: Side) -> Bool {
   every letter: Letter { @fits_at(branch, side, letter) }
 }
 
-// A plan that may be played: it fits, and nobody is waiting.
+// A plan that may be played: it fits, and it posts all the colony's soldiers and no others.
 pub spec fn Plan.is_legal(self, branch: Branch, side: Side) -> Bool {
-  @fits(branch, side) and every soldier: Soldier { @post_of(soldier) is not none }
+  @fits(branch, side) and every soldier: Soldier {
+    (@post_of(soldier) is not none) == has_soldier(branch.level, side, soldier)
+  }
 }
 
 pub type Obstacle = no_such_door | other_colony | too_many | too_wide
@@ -148,9 +162,11 @@ pub fn Plan.has_room_at(self, branch: Branch, letter: Letter) -> Bool {
   branch.door(letter) is some(door) and heads.count <= 2 and heads.width <= door.width
 }
 
-// This soldier and the wider ones have posts, and the narrower ones are waiting.
-spec fn Plan.posts_just_from(self, first: Int) -> Bool {
-  every soldier: Soldier { (@post_of(soldier) is none) == (soldier < first) }
+// The colony's soldiers that are at least this wide have posts, and no others do.
+spec fn Plan.posts_just_from(self, first: Int, level: Level, side: Side) -> Bool {
+  every soldier: Soldier {
+    (@post_of(soldier) is not none) == (soldier >= first and has_soldier(level, side, soldier))
+  }
 }
 
 // This soldier and the wider ones stand as they do in the whole plan.
@@ -179,7 +195,9 @@ pub fn legal_plans(branch: Branch, side: Side) -> List<Plan> {
       if whole.is_legal(branch, side) { has_start_of(plans, whole, soldier) }
     }
 
-    plans = with_soldier_posted(plans, branch, side, soldier)
+    if has_soldier(branch.level, side, soldier) {
+      plans = with_soldier_posted(plans, branch, side, soldier)
+    }
   }
 
   plans
@@ -187,11 +205,15 @@ pub fn legal_plans(branch: Branch, side: Side) -> List<Plan> {
 
 // Extends each plan in every way that has room for the soldier.
 fn with_soldier_posted(plans: [Plan], branch: Branch, side: Side, soldier: Soldier) -> List<Plan> {
+  proved require has_soldier(branch.level, side, soldier)
   proved require every plan in plans {
-    plan.fits(branch, side) and plan.posts_just_from(soldier + 1)
+    plan.fits(branch, side) and plan.posts_just_from(soldier + 1, branch.level, side)
   }
 
-  claim every plan in result { plan.fits(branch, side) and plan.posts_just_from(soldier) }
+  claim every plan in result {
+    plan.fits(branch, side) and plan.posts_just_from(soldier, branch.level, side)
+  }
+
   claim every whole: Plan {
     if whole.is_legal(branch, side) and has_start_of(plans, whole, soldier + 1) {
       has_start_of(result, whole, soldier)
@@ -227,8 +249,27 @@ fn with_soldier_posted(plans: [Plan], branch: Branch, side: Side, soldier: Soldi
   extended
 }
 
-// Whatever has happened on the branch, each colony can stay home, with 1+4, 2+5 and 3+6.
+// The homes are sent 1+4, 2+5 and 3+6, less any soldier that the colony lacks.
+spec fn home_post(level: Level, side: Side, soldier: Soldier) -> Letter? {
+  if not has_soldier(level, side, soldier) { return none }
+  (if side == :player { 0 } else { 23 }) + (soldier - 1) % 3
+}
+
+spec fn staying_home(level: Level, side: Side) -> Plan {
+  Plan {
+    posts: [
+      home_post(level, side, 1),
+      home_post(level, side, 2),
+      home_post(level, side, 3),
+      home_post(level, side, 4),
+      home_post(level, side, 5),
+      home_post(level, side, 6),
+    ],
+  }
+}
+
+// Whatever has happened on the branch, each colony can stay home.
 pub proof fn staying_home_is_legal(branch: Branch) {
-  claim Plan { posts: [0, 1, 2, 0, 1, 2] }.is_legal(branch, :player)
-  claim Plan { posts: [23, 24, 25, 23, 24, 25] }.is_legal(branch, :rival)
+  claim staying_home(branch.level, :player).is_legal(branch, :player)
+  claim staying_home(branch.level, :rival).is_legal(branch, :rival)
 }

@@ -10,7 +10,12 @@ test "heads fill a door only if their widths add up to its own" {
   expect plan_of("A--A--").heads_at(letter('A')).fill(door)
   expect plan_of("----A-").heads_at(letter('A')).fill(door)
   expect not plan_of("A-A---").heads_at(letter('A')).fill(door)
-  expect plan_of("A-A-B-").soldiers_at(none) == [2, 4, 6]
+  expect plan_of("A-A-B-").waiting(5, :player) == [2, 4, 6]
+}
+
+test "a soldier that the colony lacks is never waiting" {
+  expect plan_of("A-A-B-").waiting(6, :player) == [2, 4]
+  expect Plan {}.waiting(1, :rival) == [1, 3, 5, 6]
 }
 
 test "each obstacle" {
@@ -25,13 +30,27 @@ test "each obstacle" {
 }
 
 test "the legal plans are those that trying every assignment finds" {
-  widths = [5, 7, 9, 4]  // These are A to D, the doors that are open to the player.
+  (level, side, soldiers) = each(
+    (5, Side.player, "123456"),
+    (6, Side.player, "12345"),
+    (1, Side.rival, "1356"),
+    (2, Side.rival, "23456"),
+  )
+
+  // These are the doors that are open to the colony.
+  letters = if side == :player { "ABCD" } else { "XYZD" }
+  widths = [5, 7, 9, 4]
   var expected = Set<Text>()
   for number in 0..4.pow(6) {
     var posts = "", heads = List.filled(4, List<Int>())
     for soldier in 1..=6 {
+      if not soldiers.contains("{soldier}") {
+        posts.push('-')
+        continue
+      }
+
       door = number / 4.pow(soldier - 1) % 4
-      posts.push("ABCD"[door])
+      posts.push(letters[door])
       heads[door].push(soldier)
     }
 
@@ -40,7 +59,8 @@ test "the legal plans are those that trying every assignment finds" {
     }
   }
 
-  plans = legal_plans(example(), :player)
+  others_nest = Door { width: 6, brood: 3, keeper: side.other() }
+  plans = legal_plans(branch_with([Door { width: 4, brood: 3 }, others_nest], level), side)
   expect plans.size == expected.size
   for posts in expected { expect plans.has(plan_of(posts)) }
 }
@@ -48,4 +68,6 @@ test "the legal plans are those that trying every assignment finds" {
 test "staying home is always legal" {
   expect legal_plans(Branch {}, :player).has(plan_of("ABCABC"))
   expect legal_plans(Branch {}, :rival).has(plan_of("XYZXYZ"))
+  expect legal_plans(Branch { level: 6 }, :player).has(plan_of("ABCAB-"))
+  expect legal_plans(Branch { level: 1 }, :rival).has(plan_of("X-Z-YZ"))
 }

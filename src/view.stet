@@ -80,7 +80,7 @@ pub fn draft(draft: Plan, branch: Branch) -> Text {
     lines.push("  {label(letter, door)}  {doorway(door, soldiers)}{fit}")
   }
 
-  waiting = draft.soldiers_at(none)
+  waiting = draft.waiting(branch.level, :player)
   lines.push(
     if waiting.is_empty() {
       "Everyone has a doorway. Type go, or move someone."
