@@ -3,6 +3,7 @@
 import random
 import ./branch { Branch, Letter, Night, Side, arrival_night, night_count }
 import ./dawn { Dawn }
+import ./level { Level, has_soldier }
 import ./orders { Order }
 import ./plan { Plan, Soldier }
 import ./strategy { Choice }
@@ -22,8 +23,13 @@ pub type Game {
   commitment: Commitment,
 }
   claim @commitment.choice.plan.is_legal(@branch, :rival)
+  claim every choice in @commitment.mix { choice.plan.is_legal(@branch, :rival) }
   claim @commitment.mix.has(@commitment.choice)
   claim @draft.fits(@branch, :player)
+  claim every soldier: Soldier {
+    if not has_soldier(@branch.level, :player, soldier) { @draft.post_of(soldier) is none }
+  }
+
   claim @branch.has_twigs_of(@night)
   claim has_nothing_after(@branch, @night)
 
@@ -32,6 +38,8 @@ pub type Game {
     if @night == old @night { @commitment == old @commitment and @branch == old @branch }
   }
 
+  claim every method { @branch.level == old @branch.level }
+
 // The letters of later nights' twigs are free, so that those won't replace a nest.
 spec fn has_nothing_after(branch: Branch, night: Int) -> Bool {
   every letter: Letter {
@@ -39,13 +47,14 @@ spec fn has_nothing_after(branch: Branch, night: Int) -> Bool {
   }
 }
 
-pub fn Game.new(seed: u64) -> Game {
+pub fn Game.new(seed: u64, level: Level) -> Game {
   claim dusk.calls.size == 1 and dusk returned result
   claim result.night == 1 and not result.is_over and result.seed == seed
+  claim result.branch.level == level
   claim result.score.player == 0 and result.score.rival == 0
   claim every soldier: Soldier { result.draft.post_of(soldier) is none }
 
-  dusk(seed, 1, Branch {}, Score {})
+  dusk(seed, 1, Branch { level }, Score {})
 }
 
 // Begins a night. The computer commits here, before there's any draft that it could look at.
@@ -67,6 +76,7 @@ fn dusk(seed: u64, night: Night, take branch: Branch, score: Score) -> Game {
 }
 
 pub fn Game.give_orders(edit self, given: [Order]) {
+  proved require orders.name_only_the_players(given, @branch.level)
   claim identical(self, Game { ..old self, draft: @draft })
   claim succeeds == orders.are_acceptable(given, @branch)
   claim if succeeds { orders.were_carried_out(given, old @draft, @draft, @branch) }
@@ -124,12 +134,17 @@ pub fn Game.play_night(edit self) -> Report {
     result.mix == old @commitment.mix and result.tickets == old @commitment.choice.tickets
   }
 
-  // Every soldier of both colonies is at a doorway, and no head is too wide for its hole.
+  // Every soldier that a colony has is at a doorway, and no head is too wide for its hole. One that
+  // it lacks is nowhere.
   claim if succeeds {
     every side: Side, soldier: Soldier {
-      result.dawn.plan_of(side).post_of(soldier) is some(letter)
-        and result.dawn.branch.door(letter) is some(door)
-        and soldier <= door.width
+      if has_soldier(@branch.level, side, soldier) {
+        result.dawn.plan_of(side).post_of(soldier) is some(letter)
+          and result.dawn.branch.door(letter) is some(door)
+          and soldier <= door.width
+      } else {
+        result.dawn.plan_of(side).post_of(soldier) is none
+      }
     }
   }
 

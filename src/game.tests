@@ -3,14 +3,14 @@ import ./helpers { letter, plan_of }
 import ./yardstick { brood_given_away }
 
 fn play(edit game: Game, line: Str) -> Report {
-  game.give_orders(orders.parse(line))
+  game.give_orders(orders.parse(line, game.branch.level))
   game.play_night()
 }
 
 const stay_home = "a14 b25 c36"
 
 test "a game lasts five nights, and the score adds up" {
-  var game = Game.new(1), rival = 0
+  var game = Game.new(1, 5), rival = 0
   for night in 1..=5 {
     expect game.night == night and not game.is_over and game.draft == Plan {}
     report = play(edit game, stay_home)
@@ -23,39 +23,52 @@ test "a game lasts five nights, and the score adds up" {
 }
 
 test "the night doesn't start while a soldier is waiting" {
-  var game = Game.new(1)
+  var game = Game.new(1, 5)
   expect play(edit game, "a5 b34 c6") fails StillWaiting { soldiers: [1, 2] }
   expect game.night == 1
   expect play(edit game, "c1 d2").dawn.player == plan_of("CDBBAC")
 }
 
+test "the night doesn't wait for a soldier that the player lacks" {
+  var game = Game.new(1, 6)
+  expect play(edit game, "a5 b34") fails StillWaiting { soldiers: [1, 2] }
+  expect play(edit game, "c12").dawn.player == plan_of("CCBBA-")
+}
+
 test "the computer plays the same plan whatever the player does" {
   seed = u64(each(0..4))
-  var calm = Game.new(seed), restless = Game.new(seed)
-  restless.give_orders(orders.parse("d4 e3"))
+  level = each(1..=6)
+  var calm = Game.new(seed, level), restless = Game.new(seed, level)
+  restless.give_orders(orders.parse("d4 e3", level))
   restless.clear_draft()
-  expect play(edit restless, "d1 e2 f3 g4 b5 c6").dawn.rival
-    == play(edit calm, stay_home).dawn.rival
+  six = if level == 6 { "" } else { "c6" }
+  expect play(edit restless, "d1 e2 f3 g4 b5 {six}").dawn.rival
+    == play(edit calm, "a14 b25 c3 {six}").dawn.rival
 }
 
 // The player either stays home every night, or plays what a hint drafts.
-fn whole_game(seed: u64, takes_hints: Bool = false) -> List<Report> {
-  var game = Game.new(seed), rng = random.new(seed), reports = List<Report>()
+fn whole_game(seed: u64, takes_hints: Bool = false, level: Level = 5) -> List<Report> {
+  var game = Game.new(seed, level), rng = random.new(seed), reports = List<Report>()
   while not game.is_over {
-    if takes_hints { game.take_hint(edit rng) } else { game.give_orders(orders.parse(stay_home)) }
+    if takes_hints {
+      game.take_hint(edit rng)
+    } else {
+      game.give_orders(orders.parse(stay_home, level))
+    }
+
     reports.push(game.play_night())
   }
 
   reports
 }
 
-fn twigs_by_night(seed: u64, takes_hints: Bool = false) -> List<List<Door>> {
-  whole_game(seed, takes_hints)
+fn twigs_by_night(seed: u64, takes_hints: Bool = false, level: Level = 5) -> List<List<Door>> {
+  whole_game(seed, takes_hints, level)
     .map(report => report.dawn.branch.kept_by(none).map(((_, door)) => door))
 }
 
-test "a seed gives the same twigs however it's played" {
-  expect twigs_by_night(2) == twigs_by_night(2, takes_hints: true)
+test "a seed gives the same twigs however it's played, and at every level" {
+  expect twigs_by_night(2) == twigs_by_night(2, takes_hints: true, level: each(1..=6))
 }
 
 test "the twigs differ from night to night, and from seed to seed" {
@@ -64,7 +77,7 @@ test "the twigs differ from night to night, and from seed to seed" {
 }
 
 test "a hint gives nothing away about the computer's plan" {
-  var game = Game.new(1), rng = random.new(1)
+  var game = Game.new(1, 5), rng = random.new(1)
   second = game.commitment.mix[1]
   var other = Game { ..game, commitment: Commitment { mix: [second], choice: second } }
   var other_rng = copy rng
@@ -82,13 +95,13 @@ fn wastes_soldier_six(plan: Plan, branch: Branch) -> Bool {
 }
 
 test "the rival doesn't leave a soldier in a gap when it could fill a twig alone" {
-  game = Game.new(287)
+  game = Game.new(287, 5)
   expect game.branch.door(letter('G')) == Door { width: 6, brood: 6 }
   expect not game.commitment.mix.any(choice => wastes_soldier_six(choice.plan, game.branch))
 }
 
 test "a hint doesn't leave a soldier in a gap when it could fill a twig alone" {
-  var game = Game.new(287), rng = random.new(287)
+  var game = Game.new(287, 5), rng = random.new(287)
   for _ in 0..60 {
     game.take_hint(edit rng)
     expect not wastes_soldier_six(game.draft, game.branch)
@@ -112,7 +125,7 @@ test "on every night, the likeliest plan is played about as often as its share s
 }
 
 test "the same twigs under other seeds don't bring the same plan" {
-  twigs = Game.new(3).branch  // Here the likeliest of about eight plans has half the tickets.
+  twigs = Game.new(3, 5).branch  // Here the likeliest of about eight plans has half the tickets.
   var plans = List<Plan>(), seed: u64 = 0
   while plans.size < 12 {
     // This finds the seeds that have those twigs, without the cost of starting a game for each.
@@ -121,7 +134,7 @@ test "the same twigs under other seeds don't bring the same plan" {
     branch.add_twigs(1, edit rng)
     if branch != twigs { continue }
 
-    var game = Game.new(seed)
+    var game = Game.new(seed, 5)
     expect game.branch == twigs
     plans.push(play(edit game, stay_home).dawn.rival)
   }
@@ -143,6 +156,16 @@ test "with nests on the branch too, a perfect reply gains little against the mix
   expect losses.all(loss => loss < 1.0) and losses.sum() / 4.0 < 0.7
 }
 
+test "at the other levels too, a perfect reply gains little against the mix on any night" {
+  set_time_limit(120s)
+  level = each(1, 2, 3, 4, 6)
+  nights = whole_game(u64(level), takes_hints: true, level: level)
+  losses = nights.map(report => brood_given_away(report.dawn.branch, :rival, report.mix))
+
+  // The worst that has been seen at level 5 is 1.21. Here the first night of level 1 has 1.005.
+  expect losses.all(loss => loss < 1.21) and losses.sum() / 5.0 < 0.7
+}
+
 // Plays whatever would save the most brood if the rival stayed home.
 fn greedy_plan(game: Game) -> Plan {
   plan.legal_plans(game.branch, :player).max_by(player => {
@@ -154,7 +177,7 @@ test "the computer usually beats a greedy player" {
   set_time_limit(300s)
   var wins = 0
   for seed in 0..30 {
-    var game = Game.new(u64(seed))
+    var game = Game.new(u64(seed), 5)
     while not game.is_over {
       game.draft = greedy_plan(game)
       _ = game.play_night()

@@ -3,6 +3,7 @@ import cli
 import io
 import random
 import ./game { Game, Report }
+import ./level { even_level }
 import ./orders
 import ./view
 
@@ -24,7 +25,10 @@ fn show_dusk(game: Game) {
 }
 
 fn give_orders(edit game: Game, line: Str) {
-  game.give_orders(orders.parse(line)) catch reason { return Console.print(view.refusal(reason)) }
+  game.give_orders(orders.parse(line, game.branch.level)) catch reason {
+    return Console.print(view.refusal(reason))
+  }
+
   show_draft(game)
 }
 
@@ -73,7 +77,7 @@ fn play(edit game: Game, seed: u64) {
 fn main() -> u8 {
   options = cli.read<Options>("doorways") catch e { return cli.report(e) }
   seed = options.seed else u64(Random.below(1_000_000_000))
-  var game = Game.new(seed)
+  var game = Game.new(seed, even_level)
   Console.print(view.help)
   show_dusk(game)
   play(edit game, seed) catch e { return io.report(2, "doorways: {e}") }

@@ -50,14 +50,14 @@ fn scattered_orders(plan: Plan, edit rng: random.Rng) -> Text {
 test "any legal plan can be typed over any draft, and is the one that's played" with scenarios {
   set_time_limit(120s)
   seed = u64(each(0..8))
-  var game = Game.new(seed), rng = random.new(seed), input = "", plans = List<Plan>()
+  var game = Game.new(seed, 5), rng = random.new(seed), input = "", plans = List<Plan>()
   while not game.is_over {
     legal = legal_plans(game.branch, :player)
     [first, chosen] = rng.sample(legal, 2) else panic("there are many plans")
     line = scattered_orders(chosen, edit rng)
     input.add("{scattered_orders(first, edit rng)}\n{line}\na1 x2\n\ngo\n")
     plans.push(chosen)
-    game.give_orders(orders.parse(line))
+    game.give_orders(orders.parse(line, 5))
     _ = game.play_night()
   }
 

@@ -1,5 +1,6 @@
 // The player's orders, such as "d24 e6": reading them, and carrying them out on a draft plan.
 import ./branch { Branch, Letter }
+import ./level { Level, has_soldier }
 import ./plan { Obstacle, Plan, Soldier, soldier_count }
 
 // Sends one soldier to one door, so "d24" and "d2 d4" are the same two orders.
@@ -36,27 +37,36 @@ spec fn ends_in_door(line: [u8]) -> Bool {
   last.is_letter() or (not last.is_digit() and ends_in_door(line[..line.size - 1]))
 }
 
-spec fn may_follow(before: [u8], byte: u8) -> Bool {
+spec fn may_follow(before: [u8], byte: u8, level: Level) -> Bool {
   if byte.is_letter() { return not ends_in_door(before) }
-  if byte is '1'..='6' { return last_door(before) is not none }
+  if byte is '1'..='6' {
+    return last_door(before) is not none and has_soldier(level, :player, byte - '0')
+  }
+
   byte is ' ' | '\t' | ',' | '+'
 }
 
-spec fn is_well_formed(line: [u8]) -> Bool {
-  not ends_in_door(line) and every at in 0..line.size { may_follow(line[..at], line[at]) }
+spec fn is_well_formed(line: [u8], level: Level) -> Bool {
+  not ends_in_door(line) and every at in 0..line.size { may_follow(line[..at], line[at], level) }
+}
+
+pub spec fn name_only_the_players(orders: [Order], level: Level) -> Bool {
+  every order in orders { has_soldier(level, :player, order.soldier) }
 }
 
 // A line has a door's letter and then a digit for each soldier, for any number of doors. Spaces,
 // commas and plus signs are ignored, so "D 2+4, E 6" is the same as "d24e6".
-pub fn parse(line: [u8]) -> List<Order> {
-  claim succeeds == is_well_formed(line)
-  claim if succeeds { result == orders_in(line) }
+pub fn parse(line: [u8], level: Level) -> List<Order> {
+  claim succeeds == is_well_formed(line, level)
+  claim if succeeds {
+    result == orders_in(line) and name_only_the_players(result, level)
+  }
 
   var orders = List<Order>(), door: Letter? = none, needs_soldier = false
   for at, byte in line {
     invariant orders == orders_in(line[..at]) and door == last_door(line[..at])
     invariant needs_soldier == ends_in_door(line[..at])
-    invariant every earlier in 0..at { may_follow(line[..earlier], line[earlier]) }
+    invariant every earlier in 0..at { may_follow(line[..earlier], line[earlier], level) }
 
     match byte {
       'a'..='z' | 'A'..='Z' => {
@@ -68,6 +78,7 @@ pub fn parse(line: [u8]) -> List<Order> {
         letter = door else fail Refusal.not_understood
         digit = Int(byte - '0')
         soldier = Soldier.of(digit) else fail Refusal.no_such_soldier(digit)
+        if not has_soldier(level, :player, soldier) { fail Refusal.no_such_soldier(digit) }
         orders.push(Order { letter, soldier })
         needs_soldier = false
       }

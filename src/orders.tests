@@ -2,9 +2,9 @@ import ./branch { Door }
 import ./helpers { branch_with, letter, plan_of }
 
 // D is an empty twig, 6 wide, and E is one that's 4 wide.
-fn after(draft: Str, line: Str) -> Plan {
-  twigs = branch_with([Door { width: 6, brood: 4 }, Door { width: 4, brood: 4 }])
-  carry_out(parse(line), plan_of(draft), twigs)
+fn after(draft: Str, line: Str, level: Level = 5) -> Plan {
+  twigs = branch_with([Door { width: 6, brood: 4 }, Door { width: 4, brood: 4 }], level)
+  carry_out(parse(line, level), plan_of(draft), twigs)
 }
 
 test "orders can be written in several ways" {
@@ -50,8 +50,18 @@ test "orders that can't be carried out" {
   expect after("------", "a5 m1") fails :blocked(12, [1], :no_such_door)
 }
 
+test "a soldier that the player lacks is refused just as soldier 7 is" {
+  line = each("d#", "a3 b#", "d##", "d# e", "d# e0", "x#", "e#", "d12#")
+  expect after("------", line.replace("#", "6"), level: 6) fails :no_such_soldier(6)
+  expect after("------", line.replace("#", "7"), level: 6) fails :no_such_soldier(7)
+}
+
+test "the player can send a soldier that only the rival lacks" {
+  expect after("------", "d24", level: 1) == plan_of("-D-D--")
+}
+
 test "any bytes are read or refused" (line: List<u8>) {
-  orders = parse(line) catch _ { return }
+  orders = parse(line, 5) catch _ { return }
   expect orders.size == line.count(byte => byte.is_digit())
   expect every byte in line {
     if byte.is_letter() {

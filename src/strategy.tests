@@ -1,5 +1,6 @@
 import ./dawn { Dawn }
 import ./helpers { branch_with, plan_of }
+import ./level { Level }
 import ./yardstick { brood_given_away, wasteful_plans }
 
 fn first_night(seed: Int) -> Branch {
@@ -14,22 +15,26 @@ fn rival_lead(branch: Branch, player: Plan, rival: Plan) -> Int {
   night.brood_saved(:rival) - night.brood_saved(:player)
 }
 
-fn uneven() -> Branch {
-  branch_with([
-    Door { width: 7, brood: 6, keeper: :player },
-    Door { width: 5, brood: 4, keeper: :rival },
-    Door { width: 6, brood: 7 },
-    Door { width: 5, brood: 5 },
-    Door { width: 8, brood: 6 },
-  ])
+fn uneven(level: Level) -> Branch {
+  branch_with(
+    [
+      Door { width: 7, brood: 6, keeper: :player },
+      Door { width: 5, brood: 4, keeper: :rival },
+      Door { width: 6, brood: 7 },
+      Door { width: 5, brood: 5 },
+      Door { width: 8, brood: 6 },
+    ],
+    level,
+  )
 }
 
 test "the computer scores each pair of plans as the dawn does" {
-  players = candidates(uneven(), :player)
-  for rival in candidates(uneven(), :rival) {
+  night = uneven(each(1..=6))
+  players = candidates(night, :player)
+  for rival in candidates(night, :rival) {
     for player in players {
-      expect margin(rival, player, uneven().kept_by(none))
-        == rival_lead(uneven(), player.plan, rival.plan)
+      expect margin(rival, player, night.kept_by(none))
+        == rival_lead(night, player.plan, rival.plan)
     }
   }
 }
@@ -53,10 +58,11 @@ test "the yardstick sees what staying home gives away" {
   expect brood_given_away(branch_with([Door { width: 6, brood: 9 }]), :rival, at_home) >= 3.0
 }
 
-test "either colony's mix is strong when their nests differ" {
+test "either colony's mix is strong when their nests differ, at every level" {
   side = each(Side.all)
+  night = uneven(each(1..=6))
   var rng = random.new(1)
-  expect brood_given_away(uneven(), side, build_mix(uneven(), side, edit rng)) < 0.7
+  expect brood_given_away(night, side, build_mix(night, side, edit rng)) < 0.7
 }
 
 test "the yardstick sees a spare soldier, a weaker fit and a home that could have held" {
@@ -87,6 +93,15 @@ test "no plan in either colony's mix gives something up for nothing" {
   side = each(Side.all)
   var rng = random.new(seed)
   night = any_night(edit rng)
+  expect wasteful_plans(night, side, build_mix(night, side, edit rng)) == []
+}
+
+test "nor does one at the other levels" {
+  set_time_limit(120s)
+  level = each(1, 2, 3, 4, 6)
+  side = each(Side.all)
+  var rng = random.new(10 * level + each(0..3))
+  night = Branch { ..any_night(edit rng), level }
   expect wasteful_plans(night, side, build_mix(night, side, edit rng)) == []
 }
 
