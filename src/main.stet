@@ -3,16 +3,17 @@ import cli
 import io
 import random
 import ./game { Game, Report }
-import ./level { even_level }
+import ./level { Level, even_level }
 import ./orders
 import ./view
 
 // Heads in the Doorways, a game of secret deployment. Type help in the game for the rules.
 data Options {
-  seed: u64?,  // play the same twigs as another game with this seed
+  seed: u64?,                 // play the same twigs as another game with this seed
+  level: Level = even_level,  // how hard the game is, from 1 to 6
 }
 
-Options is cli.Cli { seed as "--seed N" }
+Options is cli.Cli { seed as "--seed N", level as "--level N" }
 
 // Any other line is read as orders.
 type Command = go | hint | clear | look | mix | help | quit
@@ -26,7 +27,7 @@ fn show_dusk(game: Game) {
 
 fn give_orders(edit game: Game, line: Str) {
   game.give_orders(orders.parse(line, game.branch.level)) catch reason {
-    return Console.print(view.refusal(reason))
+    return Console.print(view.refusal(reason, game.branch.level))
   }
 
   show_draft(game)
@@ -77,12 +78,12 @@ fn play(edit game: Game, seed: u64) {
 fn main() -> u8 {
   options = cli.read<Options>("doorways") catch e { return cli.report(e) }
   seed = options.seed else u64(Random.below(1_000_000_000))
-  var game = Game.new(seed, even_level)
+  var game = Game.new(seed, options.level)
   Console.print(view.help)
   show_dusk(game)
   play(edit game, seed) catch e { return io.report(2, "doorways: {e}") }
 
   Console.print(if game.is_over { view.ending(game.score) } else { view.farewell(game.score) })
-  Console.print(view.replay(seed))
+  Console.print(view.replay(seed, options.level))
   0
 }

@@ -18,6 +18,30 @@ fn lines_starting(text: Str, start: Str) -> List<Text> {
 
 const night_at_home = "a14 b25 c36\ngo\n"
 
+const level_1: [u8] = embed "golden/level_1.txt"
+const level_2: [u8] = embed "golden/level_2.txt"
+const level_6: [u8] = embed "golden/level_6.txt"
+
+fn expect_output(args: Str, input: Str, expected: [u8]) {
+  with_tool(() => {
+    finished = run_command(args, input: input)
+    expect finished.exit_code == 0 and finished.stderr == ""
+    expect finished.stdout == expected.utf8_lossy()
+  })
+}
+
+test "a first night at level 1, word for word" with scenarios {
+  expect_output("--seed 3 --level 1", "quit\n", level_1)
+}
+
+test "a first night at level 2, word for word" with scenarios {
+  expect_output("--seed 8 --level 2", "", level_2)
+}
+
+test "orders at level 6, word for word" with scenarios {
+  expect_output("--level 6 --seed 3", "a3 b6\nd14 f35\ngo\nb2\nquit\n", level_6)
+}
+
 test "a whole game has five dawns and a winner" with scenarios {
   with_tool(() => {
     text = transcript(night_at_home.repeat(6))
@@ -34,6 +58,15 @@ test "a referee agrees with every night that's printed" with scenarios {
   with_tool(() => {
     input = if seed == 0 { night_at_home } else { "hint\ngo\n" }
     referee.check_game(run_command("--seed {seed}", input: input.repeat(5)).stdout)
+  })
+}
+
+test "the referee agrees at the other levels too" with scenarios {
+  level = each(1, 2, 3, 4, 6)
+  with_tool(() => {
+    text = run_command("--seed {level} --level {level}", input: "hint\ngo\n".repeat(5)).stdout
+    referee.check_game(text, level)
+    expect text.ends_with("start with --seed {level} --level {level}.\n")
   })
 }
 
@@ -200,6 +233,22 @@ test "each game has a new seed, which is printed only at the end" with scenarios
     expect not played.contains(seed)
     expect run_command("--seed {seed}", input: input).stdout.starts_with(played)
     expect not run_command("", input: input).stdout.starts_with(played)
+  })
+}
+
+test "soldier 7 is refused with the soldiers that the level gives me" with scenarios {
+  with_tool(() => {
+    expect run_command("--level 6", input: "a7\n").stdout
+      .contains("\nThere's no soldier 7. Yours are 1 to 5.\n")
+  })
+}
+
+test "a bad level is refused, and the option is listed" with scenarios {
+  args = each("--level 7", "--level 0 --seed 3", "--level -1", "--level easy", "--level")
+  with_tool(() => {
+    refused = run_command(args)
+    expect refused.exit_code == 2 and refused.stdout == "" and refused.stderr.contains("level")
+    expect run_command("--help").stdout.contains("--level N")
   })
 }
 

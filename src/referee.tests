@@ -23,7 +23,12 @@ fn summary(dawn: Str, who: Str) -> List<Text> {
   line.trim_prefix("{who} played ").split('.').map(part => "{part}")
 }
 
-fn checked_heads(plan: Str, holes: Map<Text, Hole>, group: Str) -> Map<Text, List<Int>> {
+fn checked_heads(
+  plan: Str,
+  holes: Map<Text, Hole>,
+  group: Str,
+  soldiers: Str,
+) -> Map<Text, List<Int>> {
   var heads = Map<Text, List<Int>>()
   for word in plan.words() {
     hole = holes.get(word[..1]) else panic("no door for {word}")
@@ -33,7 +38,8 @@ fn checked_heads(plan: Str, holes: Map<Text, Hole>, group: Str) -> Map<Text, Lis
     heads[word[..1]] = widths
   }
 
-  expect heads.values().flat_map(widths => widths).sorted() == [1, 2, 3, 4, 5, 6]
+  expect heads.values().flat_map(widths => widths).sorted().map(width => "{width}").join(" ")
+    == soldiers
   heads
 }
 
@@ -111,8 +117,19 @@ fn check_table(dawn: Str, holes: Map<Text, Hole>, heads: [Map<Text, List<Int>>])
 
 const blank_or_dash = ascii_set(" -")
 
+// The player's soldiers, and then the rival's.
+table soldiers_by_level(level: Int) -> [Str; 2] {
+  1    => ["1 2 3 4 5 6", "1 3 5 6"]
+  2    => ["1 2 3 4 5 6", "2 3 4 5 6"]
+  3    => ["1 2 3 4 5 6", "1 2 3 5 6"]
+  4    => ["1 2 3 4 5 6", "1 3 4 5 6"]
+  5    => ["1 2 3 4 5 6", "1 2 3 4 5 6"]
+  else => ["1 2 3 4 5", "1 2 3 5 6"]
+}
+
 // Checks all five nights of a game's output.
-pub fn check_game(transcript: Str) {
+pub fn check_game(transcript: Str, level: Int = 5) {
+  soldiers = soldiers_by_level(level)
   nights = transcript.split_text("=== Night ").list()
   expect nights.size == 6
   var totals = [0, 0], nests = Map<Text, Hole>()
@@ -120,6 +137,8 @@ pub fn check_game(transcript: Str) {
     (dusk, some(dawn)) = night.cut_text("=== Dawn") else panic("no dawn")
     expect dusk.starts_with("{index + 1} of 5 ") and dawn.starts_with(" after night {index + 1} ")
     expect dusk.contains("Brood saved: you {totals[0]}, rival {totals[1]} ")
+    expect dusk.lines()[1]
+      == "Level {level}. Your soldiers: {soldiers[0]}. The rival's: {soldiers[1]}."
     holes = holes_in(dusk.cut_text("The rival has committed").0)
     check_homes_and_twigs(holes, index + 1)
     expect holes.count((_, hole) => hole.group != "Empty") == 6 + nests.size
@@ -128,7 +147,10 @@ pub fn check_game(transcript: Str) {
 
     groups = ["Yours", "Rival's"]
     summaries = [summary(dawn, "You"), summary(dawn, "Rival")]
-    heads = List.filled_by(2, side => checked_heads(summaries[side][0], holes, groups[side]))
+    heads = List.filled_by(
+      2,
+      side => checked_heads(summaries[side][0], holes, groups[side], soldiers[side]),
+    )
     check_draft(dusk, holes, heads[0])
     check_table(dawn, holes, heads)
     for side in 0..2 {

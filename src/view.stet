@@ -2,9 +2,10 @@
 import ./branch { Branch, Door, Letter, Night, Side, is_home, max_width, night_count }
 import ./dawn { Dawn, will_split }
 import ./game { Report, Score }
+import ./level { Level, even_level, soldiers_of }
 import ./orders { Refusal }
 import ./strategy { total_tickets }
-import ./plan { Plan, Soldier, soldier_count }
+import ./plan { Plan, Soldier }
 
 const doorway_column = max_width + 4
 
@@ -26,15 +27,34 @@ fn doorway(door: Door, soldiers: [Soldier]) -> Text {
   "({heads.pad_end(door.width, '.')})".pad_end(doorway_column)
 }
 
-// Lists the heads that fill a door, from the strongest fit to the weakest.
-fn exact_fits(door: Door) -> Text {
+// Lists the ways that these soldiers fill a door, from the strongest fit to the weakest.
+fn exact_fits(door: Door, soldiers: [Soldier]) -> Text {
   var fits = List<Text>()
-  for wider in reverse 1..=soldier_count {
-    if 1 <= door.width - wider < wider { fits.push("{door.width - wider}+{wider}") }
+  for wider in soldiers.reversed() {
+    for narrower in soldiers {
+      if narrower < wider and narrower + wider == door.width { fits.push("{narrower}+{wider}") }
+    }
   }
 
-  if door.width <= soldier_count { fits.push("{door.width}") }
+  if soldiers.any(soldier => soldier == door.width) { fits.push("{door.width}") }
   fits.join("  ")
+}
+
+// A door has its keeper's fits. A twig has the player's, and the rival's too if they differ.
+fn filled_by(door: Door, level: Level) -> Text {
+  player = exact_fits(door, soldiers_of(level, :player))
+  rival = exact_fits(door, soldiers_of(level, :rival))
+  match door.keeper {
+    some(:player) => player
+    some(:rival) => rival
+    none => if player == rival { player } else { "{player}  (rival: {rival})" }
+  }
+}
+
+fn level_text(level: Level) -> Text {
+  player = joined(soldiers_of(level, :player), " ")
+  rival = joined(soldiers_of(level, :rival), " ")
+  "Level {level}. Your soldiers: {player}. The rival's: {rival}."
 }
 
 fn heading(title: Str) -> Text { "\n" + "=== {title} ".pad_end(72, '=') }
@@ -51,6 +71,7 @@ fn row_start(title: Str, index: Int, letter: Letter, door: Door) -> Text {
 pub fn dusk(night: Night, branch: Branch, score: Score) -> Text {
   var lines: List<Text> = [
     heading("Night {night} of {night_count} === Brood saved: {score_text(score)}"),
+    level_text(branch.level),
     "         door    brood  width  doorway      filled by, strongest first",
   ]
 
@@ -59,9 +80,8 @@ pub fn dusk(night: Night, branch: Branch, score: Score) -> Text {
       note = if will_split(letter, door) { "  (splits at dawn)" } else { "" }
       sizes = "{door.brood}      {door.width}"
       picture = doorway(door, [])
-      lines.push(
-        "{row_start(title, index, letter, door)}      {sizes}  {picture}{exact_fits(door)}{note}"
-      )
+      fits = filled_by(door, branch.level)
+      lines.push("{row_start(title, index, letter, door)}      {sizes}  {picture}{fits}{note}")
     }
   }
 
@@ -92,10 +112,13 @@ pub fn draft(draft: Plan, branch: Branch) -> Text {
   lines.join("\n")
 }
 
-pub fn refusal(reason: Refusal) -> Text {
+pub fn refusal(reason: Refusal, level: Level) -> Text {
   match reason {
     :not_understood => "Type a door's letter and its soldiers, as in a5 or a5 b34, or type help."
-    :no_such_soldier(number) => "There's no soldier {number}. Yours are 1 to {soldier_count}."
+    :no_such_soldier(number) => {
+      widest = soldiers_of(level, :player).last() else panic("every level has soldiers")
+      "There's no soldier {number}. Yours are 1 to {widest}."
+    }
     :named_twice(soldier) =>
       "You named soldier {soldier} twice, and it can stand in just one place."
     :blocked(letter, soldiers, obstacle) => {
@@ -231,10 +254,10 @@ pub fn ending(score: Score) -> Text {
 pub const help = """
   HEADS IN THE DOORWAYS
 
-  Your turtle ant soldiers plug nest holes with their heads. You have six, named
-  1 to 6 for their widths, and so has a rival colony. Each night you both send
-  every soldier, in secret, to a door of your own or to an empty twig. Whoever
-  saves more brood in five nights wins.
+  Your turtle ant soldiers plug nest holes with their heads. They are named for
+  their widths, from 1 to 6, and so are a rival colony's. Each night you both
+  send every soldier, in secret, to a door of your own or to an empty twig.
+  Whoever saves more brood in five nights wins. If you're new, try --level 1.
 
   - A door holds only if one head, or a pair, fills its width exactly. Then its
     brood is saved. Any gap lets the raiders in.
@@ -256,4 +279,7 @@ pub const help = """
 
 pub fn farewell(score: Score) -> Text { "You leave the branch. Brood saved: {score_text(score)}." }
 
-pub fn replay(seed: u64) -> Text { "To play these twigs again, start with --seed {seed}." }
+pub fn replay(seed: u64, level: Level) -> Text {
+  option = if level == even_level { "" } else { " --level {level}" }
+  "To play these twigs again, start with --seed {seed}{option}."
+}

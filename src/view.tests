@@ -14,6 +14,7 @@ test "dusk shows each door, whose it is and what fills it" {
   expect dusk(3, example(), Score { player: 21, rival: 18 }) == """
 
     === Night 3 of 5 === Brood saved: you 21, rival 18 =====================
+    Level 5. Your soldiers: 1 2 3 4 5 6. The rival's: 1 2 3 4 5 6.
              door    brood  width  doorway      filled by, strongest first
     Yours    A home      3      5  (.....)      1+4  2+3  5
              B home      5      7  (.......)    1+6  2+5  3+4
@@ -31,8 +32,21 @@ test "dusk shows each door, whose it is and what fills it" {
 }
 
 test "the fits for every width that a door can have" {
-  expect [4, 5, 6, 7, 8, 9].map(width => exact_fits(Door { width, brood: 3 }))
+  expect [4, 5, 6, 7, 8, 9].map(width => filled_by(Door { width, brood: 3 }, 5))
     == ["1+3  4", "1+4  2+3  5", "1+5  2+4  6", "1+6  2+5  3+4", "2+6  3+5", "3+6  4+5"]
+}
+
+test "a nest lists only its keeper's fits" {
+  text = dusk(3, Branch { ..example(), level: 6 }, Score {})
+  expect text.contains("D nest      6      9  (.........)  4+5  (splits at dawn)\n")
+  expect text.contains("E nest      4      5  (.....)      2+3  5\n")
+}
+
+// The dusk and the refusal of a soldier are worded on these assumptions.
+test "at every level, each colony can fill any door, and the player's soldiers run from 1" {
+  level = each(1..=6)
+  expect exact_fits(Door { width: each(4..=9), brood: 3 }, soldiers_of(level, each(Side.all))) != ""
+  for index, soldier in soldiers_of(level, :player) { expect soldier == index + 1 }
 }
 
 test "a draft shows the heads to scale, and who is waiting" {
@@ -46,7 +60,7 @@ test "a draft shows the heads to scale, and who is waiting" {
 }
 
 test "a refusal names the heads and the door" {
-  expect refusal(:blocked(letter('G'), [2, 3], :too_wide)) == "2+3 is too wide for door G."
+  expect refusal(:blocked(letter('G'), [2, 3], :too_wide), 5) == "2+3 is too wide for door G."
 }
 
 fn report_of(player: Str, rival: Str) -> Report {
