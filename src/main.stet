@@ -83,7 +83,9 @@ fn main() -> u8 {
   show_dusk(game)
   play(edit game, seed) catch e { return io.report(2, "doorways: {e}") }
 
-  Console.print(if game.is_over { view.ending(game.score) } else { view.farewell(game.score) })
+  Console.print(
+    if game.is_over { view.ending(game.score, options.level) } else { view.farewell(game.score) }
+  )
   Console.print(view.replay(seed, options.level))
   0
 }

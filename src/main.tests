@@ -49,7 +49,7 @@ test "a whole game has five dawns and a winner" with scenarios {
       == List.filled(5, "You played A14 B25 C36. Nests taken: none. Brood saved: 14.")
     expect lines_starting(text, "Rival played").size == 5
     expect lines_starting(text, "Brood saved: you 70, ")[0].ends_with("The rival colony wins.")
-    expect text.ends_with("start with --seed 1.\n")
+    expect text.ends_with("try --level 4.\nTo play these twigs again, start with --seed 1.\n")
   })
 }
 
@@ -233,6 +233,12 @@ test "each game has a new seed, which is printed only at the end" with scenarios
     expect not played.contains(seed)
     expect run_command("--seed {seed}", input: input).stdout.starts_with(played)
     expect not run_command("", input: input).stdout.starts_with(played)
+  })
+}
+
+test "quitting while behind suggests no other level" with scenarios {
+  with_tool(() => {
+    expect not transcript("{night_at_home}quit\n").contains("game, try")
   })
 }
 

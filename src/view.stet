@@ -239,11 +239,17 @@ pub fn mix(last_night: Report?) -> Text {
   lines.join("\n")
 }
 
-pub fn ending(score: Score) -> Text {
+// Adds a line that suggests this level, unless it's off the end of the ladder.
+fn suggestion(kind: Str, number: Int) -> Text {
+  level = Level.of(number) else return ""
+  "\nFor {kind} game, try --level {level}."
+}
+
+pub fn ending(score: Score, level: Level) -> Text {
   verdict = if score.player > score.rival {
-    "Your colony wins!"
+    "Your colony wins!{suggestion("a harder", level + 1)}"
   } else if score.player < score.rival {
-    "The rival colony wins."
+    "The rival colony wins.{suggestion("an easier", level - 1)}"
   } else {
     "It's a draw, and the colonies share the branch."
   }

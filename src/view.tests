@@ -113,7 +113,16 @@ test "the mix lists each plan with its chance" {
 }
 
 test "the ending names the winner" {
-  expect ending(Score { player: 51, rival: 50 }).ends_with("you 51, rival 50. Your colony wins!")
-  expect ending(Score { player: 50, rival: 51 }).ends_with("The rival colony wins.")
-  expect ending(Score { player: 50, rival: 50 }).contains("It's a draw")
+  expect ending(Score { player: 51, rival: 50 }, 6).ends_with("you 51, rival 50. Your colony wins!")
+  expect ending(Score { player: 50, rival: 51 }, 1).ends_with("The rival colony wins.")
+  expect ending(Score { player: 50, rival: 50 }, 5).contains("It's a draw")
+}
+
+test "a win suggests the next level up, a loss the next down, and a draw neither" {
+  step = each(1..=5)
+  expect ending(Score { player: 51, rival: 50 }, step)
+    .ends_with("Your colony wins!\nFor a harder game, try --level {step + 1}.")
+  expect ending(Score { player: 50, rival: 51 }, step + 1)
+    .ends_with("The rival colony wins.\nFor an easier game, try --level {step}.")
+  expect ending(Score { player: 50, rival: 50 }, step).ends_with("share the branch.")
 }
