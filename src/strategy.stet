@@ -53,6 +53,11 @@ fn candidates(branch: Branch, side: Side) -> List<Candidate> {
   best
 }
 
+// Lists legal plans that give nothing up for nothing. Any other has one here that's as good.
+pub fn sound_plans(branch: Branch, side: Side) -> List<Plan> {
+  candidates(branch, side).map(candidate => candidate.plan)
+}
+
 // Returns how much more brood `ours` saves than `theirs`, when they're played on the same night.
 fn margin(ours: Candidate, theirs: Candidate, twigs: [(Letter, Door)]) -> Int {
   var lead = ours.brood_held - theirs.brood_held

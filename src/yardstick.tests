@@ -27,6 +27,16 @@ fn plans_worth_playing(branch: Branch, side: Side) -> List<Plan> {
     })
 }
 
+// Adds up a plan's lead over all the tickets in the other colony's mix.
+pub fn lead_against(branch: Branch, side: Side, plan: Plan, mix: [Choice]) -> Int {
+  mix.sum(choice => choice.tickets * lead(branch, side, plan, choice.plan))
+}
+
+pub fn highest_lead(branch: Branch, side: Side, mix: [Choice]) -> Int {
+  plans_worth_playing(branch, side).map(plan => lead_against(branch, side, plan, mix)).max()
+    else panic("no plan")
+}
+
 // The brood that a plan holds behind its own doors, and then how hard it pushes for each twig.
 fn standing(branch: Branch, side: Side, plan: Plan) -> List<Int> {
   night = night_of(branch, side, plan, Plan {})
