@@ -21,6 +21,9 @@ const night_at_home = "a14 b25 c36\ngo\n"
 const level_1: [u8] = embed "golden/level_1.txt"
 const level_2: [u8] = embed "golden/level_2.txt"
 const level_6: [u8] = embed "golden/level_6.txt"
+const one_night: [u8] = embed "golden/one_night.txt"
+const win: [u8] = embed "golden/win.txt"
+const loss: [u8] = embed "golden/loss.txt"
 
 fn expect_output(args: Str, input: Str, expected: [u8]) {
   with_tool(() => {
@@ -40,6 +43,39 @@ test "a first night at level 2, word for word" with scenarios {
 
 test "orders at level 6, word for word" with scenarios {
   expect_output("--level 6 --seed 3", "a3 b6\nd14 f35\ngo\nb2\nquit\n", level_6)
+}
+
+test "a night with the coach's best reply, word for word" with scenarios {
+  expect_output("--seed 3", "d14 f26 g5 a3\ngo\n", one_night)
+}
+
+test "a game that's won with the best replies, word for word" with scenarios {
+  plans = ["c45 d26 e13", "c45 h13 j26", "c45 l13 o26", "c36 p25 s14", "a5 s6 u24 v13"]
+  expect_output("--seed 1 --level 5", plans.map(plan => "{plan}\ngo\n").join(""), win)
+}
+
+test "a game that's lost by staying home, word for word" with scenarios {
+  expect_output("--seed 10", night_at_home.repeat(5), loss)
+}
+
+test "the best reply can be typed as it's written, and then no plan does better" with scenarios {
+  args = "--seed 4 --level {each(1..=6)}"
+  with_tool(() => {
+    poor = run_command(args, input: "a14 b25 c3\nc6\ngo\n").stdout
+    (reply, some(figure)) = lines_starting(poor, "The best reply was ")[0]
+        .trim_prefix("The best reply was ")
+        .cut_text(", at ")
+      else panic("no figure")
+    expect run_command(args, input: "{reply}\ngo\n").stdout
+      .contains("average lead was {figure}\nNo plan would have done better.\n")
+  })
+}
+
+test "the coach says nothing until a night has been played" with scenarios {
+  with_tool(() => {
+    text = transcript("go\nhint\nlook\nmix\nhelp\n\nquit\n")
+    expect not ["average lead", "best reply", "done better"].any(words => text.contains(words))
+  })
 }
 
 test "a whole game has five dawns and a winner" with scenarios {

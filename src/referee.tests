@@ -117,6 +117,16 @@ fn check_table(dawn: Str, holes: Map<Text, Hole>, heads: [Map<Text, List<Int>>])
 
 const blank_or_dash = ascii_set(" -")
 
+// The coach has two lines, and a reply that it names has to be one that the player could have
+// played.
+fn check_coach(dawn: Str, holes: Map<Text, Hole>, soldiers: Str) {
+  lines = (dawn.cut_text("The rival had ").1 else panic("no mix")).lines()
+  expect lines[1].starts_with("Against that whole mix, your plan's average lead was ")
+  if lines[2] == "No plan would have done better." { return }
+  reply = lines[2].strip_prefix("The best reply was ") else panic("no reply")
+  _ = checked_heads(reply.cut(',').0, holes, "Yours", soldiers)
+}
+
 // The player's soldiers, and then the rival's.
 table soldiers_by_level(level: Int) -> [Str; 2] {
   1    => ["1 2 3 4 5 6", "1 3 5 6"]
@@ -153,6 +163,7 @@ pub fn check_game(transcript: Str, level: Int = 5) {
     )
     check_draft(dusk, holes, heads[0])
     check_table(dawn, holes, heads)
+    check_coach(dawn, holes, soldiers[0])
     for side in 0..2 {
       var saved = 0, taken = List<Text>()
       for name, hole in holes {

@@ -1,5 +1,6 @@
 // All that the player reads. Each function returns whole lines, without the last newline.
 import ./branch { Branch, Door, Letter, Night, Side, is_home, max_width, night_count }
+import ./coach
 import ./dawn { Dawn, will_split }
 import ./game { Report, Score }
 import ./level { Level, even_level, soldiers_of }
@@ -202,6 +203,25 @@ fn chance(tickets: Int, report: Report) -> Text {
   "{(100 * tickets + total / 2) / total}%"
 }
 
+// Gives an average to the nearest tenth, with halves away from zero. One that rounds to 0 is +0.0.
+fn average(total: Int, count: Int) -> Text {
+  tenths = (20 * total.abs() + count) / (2 * count)
+  "{if total < 0 and tenths > 0 { "-" } else { "+" }}{tenths / 10}.{tenths % 10}"
+}
+
+fn coach_text(review: coach.Review, report: Report) -> Text {
+  tickets = total_tickets(report.mix)
+  reply = plan_text(review.best_reply, report.dawn.branch)
+  verdict = if review.own_lead == review.best_lead {
+    "No plan would have done better."
+  } else {
+    "The best reply was {reply}, at {average(review.best_lead, tickets)}."
+  }
+
+  own = average(review.own_lead, tickets)
+  "Against that whole mix, your plan's average lead was {own}.\n{verdict}"
+}
+
 pub fn dawn(report: Report) -> Text {
   played = report.dawn
   var lines: List<Text> = [
@@ -223,6 +243,7 @@ pub fn dawn(report: Report) -> Text {
     "The rival had {report.mix.size.with_noun("plan", "plans")} in its mix, "
       + "and gave this one a chance of {chance(report.tickets, report)}."
   )
+  lines.push(coach_text(coach.review(report), report))
   lines.join("\n")
 }
 

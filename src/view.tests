@@ -93,6 +93,8 @@ test "dawn shows both plans, the nests taken and the brood saved" {
     You played A5 B1 D36 F24. Nests taken: F. Brood saved: 16.
     Rival played E4 F6 G13 Y25. Nests taken: G. Brood saved: 10.
     The rival had 2 plans in its mix, and gave this one a chance of 33%.
+    Against that whole mix, your plan's average lead was +3.3.
+    The best reply was A2 C36 F15 G4, at +3.7.
     """
 }
 
@@ -102,6 +104,33 @@ test "dawn explains the other ways that a twig can go" {
   expect text.contains("G twig   -            -             nobody took it")
   expect text.contains("Nests taken: none. Brood saved: 9.")
   expect dawn_text("BFDFAD", "XFYFEZ").contains("deadlock: nobody took it")
+}
+
+test average {
+  0, 7        => "+0.0"
+  1, 4        => "+0.3"
+  -1, 4       => "-0.3"
+  249, 1000   => "+0.2"
+  -249, 1000  => "-0.2"
+  1, 20       => "+0.1"
+  -1, 20      => "-0.1"
+  -1, 21      => "+0.0"
+  -199, 20    => "-10.0"
+  25974, 1998 => "+13.0"
+}
+
+test "the coach compares leads before they're rounded" {
+  report = Report {
+    ..report_of("BFDFAD", "GYGEYF"),
+    mix: [Choice { plan: plan_of("XYZXYZ"), tickets: 2000 }],
+  }
+
+  close = coach.Review { own_lead: 999, best_reply: plan_of("ABCABC"), best_lead: 1000 }
+  expect coach_text(close, report).ends_with("was +0.5.\nThe best reply was A14 B25 C36, at +0.5.")
+
+  // Another plan with the same lead is no better.
+  expect coach_text(coach.Review { ..close, own_lead: 1000 }, report)
+    .ends_with("was +0.5.\nNo plan would have done better.")
 }
 
 test "the mix lists each plan with its chance" {
