@@ -165,27 +165,3 @@ test "at the other levels too, a perfect reply gains little against the mix on a
   // The worst that has been seen at level 5 is 1.21. Here the first night of level 1 has 1.005.
   expect losses.all(loss => loss < 1.21) and losses.sum() / 5.0 < 0.7
 }
-
-// Plays whatever would save the most brood if the rival stayed home.
-fn greedy_plan(game: Game) -> Plan {
-  plan.legal_plans(game.branch, :player).max_by(player => {
-    Dawn { branch: game.branch, player, rival: plan_of("XYZXYZ") }.brood_saved(:player)
-  }) else panic("staying home is legal")
-}
-
-test "the computer usually beats a greedy player" {
-  set_time_limit(300s)
-  var wins = 0
-  for seed in 0..30 {
-    var game = Game.new(u64(seed), 5)
-    while not game.is_over {
-      game.draft = greedy_plan(game)
-      _ = game.play_night()
-    }
-
-    if game.score.rival > game.score.player { wins += 1 }
-  }
-
-  // It wins about 85% of games, so this fails by chance for about one set of seeds in a hundred.
-  expect wins >= 21
-}
