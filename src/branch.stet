@@ -60,9 +60,37 @@ pub fn Branch.doors(self) -> List<(Letter, Door)> {
   doors
 }
 
+// The doors that have this keeper, among the letters before `end`.
+pub spec fn Branch.kept_before(self, keeper: Side?, end: Int) -> [(Letter, Door)] {
+  decreases end
+  claim every entry in result { @door(entry.0) == entry.1 and entry.1.keeper == keeper }
+  claim every letter: Letter {
+    if letter < end and @door(letter) is some(door) and door.keeper == keeper {
+      result.has((letter, door))
+    }
+  }
+
+  if end <= 0 { return [] }
+  earlier = @kept_before(keeper, end - 1)
+  if end <= letter_count and @door(end - 1) is some(door) and door.keeper == keeper {
+    earlier + [(end - 1, door)]
+  } else {
+    earlier
+  }
+}
+
 // Lists a colony's doors, or with none, the empty twigs.
 pub fn Branch.kept_by(self, keeper: Side?) -> List<(Letter, Door)> {
-  @doors().filter(((_, door)) => door.keeper == keeper)
+  claim result == @kept_before(keeper, letter_count)
+
+  var kept = List<(Letter, Door)>()
+  for letter in 0..letter_count {
+    invariant kept == @kept_before(keeper, letter)
+
+    if @door(letter) is some(door) and door.keeper == keeper { kept.push((letter, door)) }
+  }
+
+  kept
 }
 
 // The night on which a twig with this letter arrives: D to G on the first, and T to W on the last.

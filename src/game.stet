@@ -138,7 +138,7 @@ pub fn Game.play_night(edit self) -> Report {
   // it lacks is nowhere.
   claim if succeeds {
     every side: Side, soldier: Soldier {
-      if has_soldier(@branch.level, side, soldier) {
+      if has_soldier(result.dawn.branch.level, side, soldier) {
         result.dawn.plan_of(side).post_of(soldier) is some(letter)
           and result.dawn.branch.door(letter) is some(door)
           and soldier <= door.width

@@ -2,6 +2,7 @@
 import cli
 import io
 import random
+import ./coach
 import ./game { Game, Report }
 import ./level { Level, even_level }
 import ./orders
@@ -17,6 +18,9 @@ Options is cli.Cli { seed as "--seed N", level as "--level N" }
 
 // Any other line is read as orders.
 type Command = go | hint | clear | look | mix | help | quit
+
+// The coach speaks only of a night that has been played.
+claim before coach.review(report) { Game.play_night returned report }
 
 fn show_draft(game: Game) { Console.print(view.draft(game.draft, game.branch)) }
 

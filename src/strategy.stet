@@ -4,8 +4,8 @@
 // that the other has played so far (this is fictitious play). How often a plan was picked becomes
 // its chance of being played, which approaches a mix that no reply can exploit.
 import random
-import ./branch { Branch, Door, Letter, Side }
-import ./dawn { strength }
+import ./branch { Branch, Door, Letter, Side, letter_count }
+import ./dawn { brood_held_before, is_as_good, strength }
 import ./plan { Plan, legal_plans, staying_home_is_legal }
 
 const rehearsals = 2000
@@ -28,23 +28,91 @@ fn Candidate.is_as_good_as(self, other: Candidate) -> Bool {
     and every index in 0..@strengths.size { @strengths[index] >= other.strengths[index] }
 }
 
+// `own` and `twigs` are the colony's doors and the empty twigs.
+fn Candidate.new(plan: Plan, own: [(Letter, Door)], twigs: [(Letter, Door)]) -> Candidate {
+  claim result.plan == plan and result.is_true_to(own, twigs)
+
+  strengths = twigs.map(((letter, door)) => strength(plan.heads_at(letter), door))
+  brood_held = own.sum(((letter, door)) => {
+    if plan.heads_at(letter).fill(door) { Int(door.brood) } else { 0 }
+  })
+
+  Candidate { plan, brood_held, strengths }
+}
+
+spec fn brood_filled(plan: Plan, doors: [(Letter, Door)]) -> Int {
+  doors.sum(((letter, door)) => if plan.width_at(letter) == door.width { door.brood } else { 0 })
+}
+
+spec fn Candidate.is_true_to(self, own: [(Letter, Door)], twigs: [(Letter, Door)]) -> Bool {
+  @brood_held == brood_filled(@plan, own)
+    and @strengths.size == twigs.size
+    and every index in 0..twigs.size {
+      @strengths[index] == strength(@plan.heads_at(twigs[index].0), twigs[index].1)
+    }
+}
+
+proof fn own_doors_add_up(plan: Plan, branch: Branch, side: Side, end: Int) {
+  require 0 <= end <= letter_count
+  decreases end
+  claim brood_filled(plan, branch.kept_before(side, end))
+    == brood_held_before(plan, branch, side, end)
+
+  if end > 0 { own_doors_add_up(plan, branch, side, end - 1) }
+}
+
+spec fn Candidate.is_true_on(self, branch: Branch, side: Side) -> Bool {
+  @is_true_to(branch.kept_before(side, letter_count), branch.kept_before(none, letter_count))
+}
+
+// Comparing two candidates is the same as comparing their plans on the branch.
+proof fn candidates_compare_as_plans(
+  ours: Candidate,
+  theirs: Candidate,
+  branch: Branch,
+  side: Side,
+) {
+  require ours.is_true_on(branch, side) and theirs.is_true_on(branch, side)
+  claim if ours.is_as_good_as(theirs) { is_as_good(ours.plan, theirs.plan, branch, side) }
+
+  own_doors_add_up(ours.plan, branch, side, letter_count)
+  own_doors_add_up(theirs.plan, branch, side, letter_count)
+}
+
 // Leaves out each plan that another is as good as, so that none gives something up for nothing.
 // That leaves about twenty.
 fn candidates(branch: Branch, side: Side) -> List<Candidate> {
   claim every candidate in result { candidate.plan.is_legal(branch, side) }
   claim result.size > 0
+  claim every plan: Plan {
+    if plan.is_legal(branch, side) {
+      any candidate in result { is_as_good(candidate.plan, plan, branch, side) }
+    }
+  }
 
   proof staying_home_is_legal(branch)
   own = branch.kept_by(side)
   twigs = branch.kept_by(none)
+  plans = legal_plans(branch, side)
   var best = List<Candidate>()
-  for plan in legal_plans(branch, side) {
-    strengths = twigs.map(((letter, door)) => strength(plan.heads_at(letter), door))
-    brood_held = own.sum(((letter, door)) => {
-      if plan.heads_at(letter).fill(door) { Int(door.brood) } else { 0 }
-    })
+  for done, plan in plans {
+    invariant every kept in best {
+      kept.plan.is_legal(branch, side) and kept.is_true_on(branch, side)
+    }
 
-    candidate = Candidate { plan, brood_held, strengths }
+    invariant every earlier in plans[..done] {
+      any kept in best { is_as_good(kept.plan, earlier, branch, side) }
+    }
+
+    candidate = Candidate(plan, own, twigs)
+    prove every other in best {
+      (if other.is_as_good_as(candidate) { is_as_good(other.plan, plan, branch, side) })
+        and (if candidate.is_as_good_as(other) { is_as_good(plan, other.plan, branch, side) })
+    } by {
+      candidates_compare_as_plans(other, candidate, branch, side)
+      candidates_compare_as_plans(candidate, other, branch, side)
+    }
+
     if best.any(other => other.is_as_good_as(candidate)) { continue }
     best.retain(other => not candidate.is_as_good_as(other))
     best.push(candidate)
@@ -53,8 +121,15 @@ fn candidates(branch: Branch, side: Side) -> List<Candidate> {
   best
 }
 
-// Lists legal plans that give nothing up for nothing. Any other has one here that's as good.
+// Lists the plans that don't give something up for nothing, with just one of any that are alike.
 pub fn sound_plans(branch: Branch, side: Side) -> List<Plan> {
+  claim result.size > 0 and every plan in result { plan.is_legal(branch, side) }
+  claim every plan: Plan {
+    if plan.is_legal(branch, side) {
+      any sound in result { is_as_good(sound, plan, branch, side) }
+    }
+  }
+
   candidates(branch, side).map(candidate => candidate.plan)
 }
 
