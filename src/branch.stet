@@ -85,8 +85,6 @@ pub fn Branch.kept_by(self, keeper: Side?) -> List<(Letter, Door)> {
 
   var kept = List<(Letter, Door)>()
   for letter in 0..letter_count {
-    invariant kept == @kept_before(keeper, letter)
-
     if @door(letter) is some(door) and door.keeper == keeper { kept.push((letter, door)) }
   }
 

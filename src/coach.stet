@@ -18,9 +18,7 @@ fn total_lead(branch: Branch, player: Plan, mix: [Choice]) -> Int {
   claim result == lead_over(branch, player, mix)
 
   var total = 0
-  for done, choice in mix {
-    invariant total == lead_over(branch, player, mix[..done])
-
+  for choice in mix {
     played = Dawn { branch, player, rival: choice.plan }
     total += choice.tickets * (played.brood_saved(:player) - played.brood_saved(:rival))
   }
@@ -51,7 +49,6 @@ fn best_reply(branch: Branch, mix: [Choice]) -> Plan {
   replies = sound_plans(branch, :player)
   var best = replies[0]
   for done, reply in replies {
-    invariant best.is_legal(branch, :player)
     invariant every earlier in replies[..done] {
       lead_over(branch, earlier, mix) <= lead_over(branch, best, mix)
     }

@@ -191,6 +191,7 @@ pub fn legal_plans(branch: Branch, side: Side) -> List<Plan> {
 
   // The widest heads have the fewest choices, so starting with them keeps the lists short.
   for soldier in reverse 1..soldier_count + 1 {
+    // Every legal plan has its start in the list, whether or not the colony has this soldier.
     invariant every whole: Plan {
       if whole.is_legal(branch, side) { has_start_of(plans, whole, soldier) }
     }

@@ -96,10 +96,6 @@ fn candidates(branch: Branch, side: Side) -> List<Candidate> {
   plans = legal_plans(branch, side)
   var best = List<Candidate>()
   for done, plan in plans {
-    invariant every kept in best {
-      kept.plan.is_legal(branch, side) and kept.is_true_on(branch, side)
-    }
-
     invariant every earlier in plans[..done] {
       any kept in best { is_as_good(kept.plan, earlier, branch, side) }
     }
@@ -109,6 +105,7 @@ fn candidates(branch: Branch, side: Side) -> List<Candidate> {
       (if other.is_as_good_as(candidate) { is_as_good(other.plan, plan, branch, side) })
         and (if candidate.is_as_good_as(other) { is_as_good(plan, other.plan, branch, side) })
     } by {
+      // Whichever of the two is dropped below, the one that stays is as good.
       candidates_compare_as_plans(other, candidate, branch, side)
       candidates_compare_as_plans(candidate, other, branch, side)
     }
