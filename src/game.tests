@@ -156,10 +156,11 @@ test "with nests on the branch too, a perfect reply gains little against the mix
   expect losses.all(loss => loss < 1.0) and losses.sum() / 4.0 < 0.7
 }
 
-test "at the other levels too, a perfect reply gains little against the mix on any night" {
+test "at the other levels too, the rival has a range of plans that a perfect reply gains little on" {
   set_time_limit(120s)
   level = each(1, 2, 3, 4, 6)
   nights = whole_game(u64(level), takes_hints: true, level: level)
+  expect nights.all(report => report.mix.size >= 2)
   losses = nights.map(report => brood_given_away(report.dawn.branch, :rival, report.mix))
 
   // The worst that has been seen at level 5 is 1.21. Here the first night of level 1 has 1.005.
