@@ -11,7 +11,7 @@ import ./view
 // Heads in the Doorways, a game of secret deployment. Type help in the game for the rules.
 data Options {
   seed: u64?,                 // play the same twigs as another game with this seed
-  level: Level = even_level,  // how hard the game is, from 1 to 6
+  level: Level = even_level,  // how hard the game is
 }
 
 Options is cli.Cli { seed as "--seed N", level as "--level N" }
