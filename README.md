@@ -1,11 +1,12 @@
 # Heads in the Doorways
 
-A game of secret deployment for the terminal. Your six turtle ant soldiers have heads 1 to 6 wide,
+A game of secret deployment for the terminal. Your turtle ant soldiers have heads 1 to 6 wide,
 and so do a rival colony's. Each night you both send every soldier to hold a door of your own or to
 seize an empty twig. Whoever saves more brood in five nights wins.
 
     stet build
-    tmp/main             # a new game
+    tmp/main --level 1   # start here if you're new
+    tmp/main             # an even game, at level 5
     tmp/main --seed 3    # the same twigs each time, and the same rival if you make the same moves
 
 ## Playing
@@ -25,19 +26,48 @@ Type a door's letter and its soldiers, and then `go`. With `--seed 3`, `d14 f26 
 `hint` drafts a strong plan for you, and `mix` shows the plans that the rival drew from last night.
 There are also `clear`, `look`, `help` and `quit`.
 
+## Levels
+`--level N` picks which soldiers each colony has for the whole game. Doors, nests and scoring are the
+same at every level, and a seed gives the same twigs. The rival never goes easy: it plays as well as
+it can with the soldiers that it has. A win suggests the next level up, and a loss the next down.
+
+| Level | Your soldiers | The rival's |
+|-|-|-|
+| 1 | 1 2 3 4 5 6 | 1 3 5 6 |
+| 2 | 1 2 3 4 5 6 | 2 3 4 5 6 |
+| 3 | 1 2 3 4 5 6 | 1 2 3 5 6 |
+| 4 | 1 2 3 4 5 6 | 1 3 4 5 6 |
+| 5, the default | 1 2 3 4 5 6 | 1 2 3 4 5 6 |
+| 6 | 1 2 3 4 5 | 1 2 3 5 6 |
+
+## The coach
+The rival draws its plan from a mix, so a good plan can lose a night by bad luck. Each dawn, a coach
+tells you how yours would have done against the whole mix. For the night above, it says:
+
+    Against that whole mix, your plan's average lead was -6.3.
+    The best reply was B25 C36 D14, at +0.7.
+
+Your lead is your brood that night less the rival's, averaged over the rival's plans by their
+chances. The best reply is the legal plan with the highest average lead. If yours was as high, the
+coach says that no plan would have done better. It looks at that one night, and not at later nests.
+
+## The rival
 The computer lists every legal plan for both colonies, and drops those that give something up for
 nothing. It rehearses the night 2,000 times, with each side answering what the other has played so
 far. It then draws one of the plans that kept coming up.
 
 ## How it's checked
 ### Proved
-- **Plans.** In a night that's played, every soldier of both colonies is at exactly one doorway,
+- **Plans.** In a night that's played, every soldier that a colony has is at exactly one doorway,
   which is its colony's own or an empty twig's. No head or pair is too wide for its hole, and at most
   two share it. Staying home is always a legal plan, and `go` accepts any legal draft.
-- **Orders.** A line is accepted just when it's well formed, names no soldier twice, and the soldiers
-  that it names fit their doors by themselves. Each of them then stands at the door that it was sent
-  to. Any other soldier stays put, unless its doorway is now too full, and then it's waiting. Orders,
-  `hint` and `clear` change only your draft, and refused orders or a refused `go` change nothing.
+- **Levels.** A game keeps the level that it started with. A soldier that a colony lacks is in no
+  draft, hint, mix, best reply or played plan.
+- **Orders.** A line is accepted just when it's well formed, names only soldiers that you have and
+  none twice, and those fit their doors by themselves. Each of them then stands at the door that it
+  was sent to. Any other soldier stays put, unless its doorway is now too full, and then it's waiting.
+  Orders, `hint` and `clear` change only your draft, and refused orders or a refused `go` change
+  nothing.
 - **Doors.** Nobody holds or takes a door without filling it exactly. A door of your own that you
   fill holds, and a twig that only you fill is yours. If both fill it, a pair beats a lone head, then
   the widest head wins, and equal fits get nothing. The rule favors neither colony.
@@ -50,14 +80,18 @@ far. It then draws one of the plans that kept coming up.
   changes it during the night. A hint is the same whatever it has committed to.
 - **The mix.** The list of legal plans leaves none out, and the computer's mix is never empty. Each
   plan in it holds some tickets, and the computer draws one ticket and commits to that ticket's plan.
+- **The coach.** It's only ever asked about a night that has been played. The leads that it works out,
+  for your plan and for the best reply, are exact, with each plan in the rival's mix counted by its
+  tickets. The best reply was legal for you that night, and no legal plan has a higher lead.
 
 The computer can't see your plan, since it chooses from the branch and the seed before the night's
 draft exists.
 
 ### Where the proofs stop
-- They cover the game's state, and not src/main.stet, which passes your lines to it, or
-  src/view.stet, which prints it. So they don't show that the computer's plan stays off the screen
-  until dawn. They take the table of homes as given.
+- They cover the game's state and when the coach is asked, and not the rest of src/main.stet, which
+  passes on your lines and options, or src/view.stet, which prints the game. So they don't show that
+  the computer's plan stays off the screen until dawn. They take the tables of homes and of each
+  level's soldiers as given.
 - They're about calls that return, so they don't rule out a crash. Overflow, indexes and that no night
   is played after the last are checked at run time.
 - They say nothing of how random the random numbers are, or of which plans get into the mix.
@@ -67,14 +101,18 @@ draft exists.
 - **All that's printed,** including the homes' sizes and the reason for a refusal. A referee works
   whole games out again from the printed text: the last draft, both plans, each door's fate, the
   nests, the score and the winner. Other tests check that `mix` shows only a night that's over, and
-  that quitting reveals no plan.
+  that quitting reveals no plan. The coach's rounding, its choice between its two verdicts, each
+  level's soldiers and fits, and the level that's suggested are tested too.
 - **That the computer plays well.** On sample first nights, and on later ones with nests, a perfect
   reply gains less than one brood a night more than it would against a perfect mix. That isn't a
   guarantee: in a separate measurement of 8,000 nights, the average was 0.43 and the worst was 1.21.
-  The computer usually beats a greedy player.
-- **That it wastes nothing.** On sample nights, no plan in its mix or a hint's could hold more brood,
-  or fit a twig better, at no cost elsewhere.
-- **That it mixes.** On each night, its likeliest plan is played about as often as its share says,
-  and the same twigs bring different plans under different seeds.
-- **Seeds.** The twigs vary with the seed and the night, but not with how you play. A seed replays its
-  game, and is printed only at the end.
+  Those figures are for level 5. In a sample game at each other level, the test allows up to 1.21, and
+  in 500 nights of each, the averages were 0.37 to 0.44. At level 5, the computer has to beat a greedy
+  player in 800 of 1,000 games, and wins 847 (test/greedy.py, which needs Python 3.9 or later).
+- **That it wastes nothing.** On sample nights at every level, no plan in its mix or a hint's, and no
+  best reply, could hold more brood, or fit a twig better, at no cost elsewhere.
+- **That it mixes.** Sample nights at every level have a range of plans. On each night at level 5, its
+  likeliest plan is played about as often as its share says, and the same twigs bring different
+  plans under different seeds.
+- **Seeds.** The twigs vary with the seed and the night, but not with the level or how you play. A
+  seed replays its game, and is printed only at the end.
