@@ -1,8 +1,11 @@
 # Notes
 
 ## Open questions
-None. The owner has settled the earlier ones as the game stands, at every level, and their answers
-are among the rules below.
+1. What should `go` do when a waiting soldier has no room at its usual home? After `a5`, soldiers 1
+   and 4 can't join A, and after `c12`, soldier 3 would be a third head at C. The ticket says that
+   the night is played, but that would break rule 1, 4 or 9, or the limit of two heads to a door. So
+   for now that `go` is refused, and names each such home and those waiting for it. The other choice
+   is to find them another doorway, which might fill a door that I didn't mean to.
 
 ## Rules that must always hold
 1. Each night, every soldier that a colony has at this level is at exactly one doorway. One that it
@@ -20,6 +23,9 @@ are among the rules below.
 7. I always have a legal plan, and a line that's refused costs me nothing.
 8. The coach's best reply was legal for me that night, and no legal plan of mine has a higher average
    lead.
+9. `go` never moves a soldier that I placed.
+10. A night in which soldiers stay home goes just as it would if I had typed the whole plan.
+11. A `go` that's refused changes nothing, and says why.
 
 ## Other rules
 - Each night brings four empty twigs of different widths from 4 to 8. They hold 3 to 6 brood on the
@@ -27,8 +33,11 @@ are among the rules below.
   the next night.
 - A soldier can't attack a nest that the other colony keeps, so the colonies meet only at empty twigs.
 - Two heads can't overlap. A pair that's wider than its hole is refused like a head that's too wide.
-- Every night starts with all my soldiers waiting. A spare one still needs a doorway, where it may
-  leave a gap.
+- Every night starts with all my soldiers waiting. At `go`, those still waiting stay at their usual
+  homes, where they may leave a gap: 1 and 4 at A, 2 and 5 at B, and 3 and 6 at C. A line just before
+  the dawn lists them, if there are any. Until then, the draft shows them as waiting.
+- `go` is refused if none of my soldiers has a doorway, or if a home lacks room for all those waiting
+  for it, even if one of the two would fit.
 - Soldiers that are sent to a door join those there if there's room, and otherwise take their place.
   All that one line sends to a door arrive together, so `g2 g4` is `g24`, and the line is refused if
   they don't fit by themselves.
