@@ -162,6 +162,30 @@ pub fn Plan.has_room_at(self, branch: Branch, letter: Letter) -> Bool {
   branch.door(letter) is some(door) and heads.count <= 2 and heads.width <= door.width
 }
 
+// Where one of the player's soldiers stays if it has no orders.
+table usual_home(soldier: Soldier) -> Letter {
+  1 or 4 => 0
+  2 or 5 => 1
+  3 or 6 => 2
+}
+
+// Returns a plan that posts just the player's waiting soldiers, each at its usual home.
+pub fn Plan.waiting_at_home(self, level: Level) -> Plan {
+  claim every soldier: Soldier {
+    result.post_of(soldier)
+      == if @post_of(soldier) is none { home_post(level, :player, soldier) } else { none }
+  }
+
+  var at_home = Plan {}
+  for soldier in 1..soldier_count + 1 {
+    if has_soldier(level, :player, soldier) and @post_of(soldier) is none {
+      at_home = at_home.with_post(soldier, usual_home(soldier))
+    }
+  }
+
+  at_home
+}
+
 // The colony's soldiers that are at least this wide have posts, and no others do.
 spec fn Plan.posts_just_from(self, first: Int, level: Level, side: Side) -> Bool {
   every soldier: Soldier {

@@ -18,6 +18,13 @@ test "a soldier that the colony lacks is never waiting" {
   expect Plan {}.waiting(1, :rival) == [1, 3, 5, 6]
 }
 
+test "only the soldiers that are waiting are given their usual homes" {
+  expect Plan {}.waiting_at_home(5) == plan_of("ABCABC")
+  expect plan_of("D--D--").waiting_at_home(5) == plan_of("-BC-BC")
+  expect plan_of("D--D--").waiting_at_home(6) == plan_of("-BC-B-")
+  expect plan_of("BAACCB").waiting_at_home(5) == Plan {}
+}
+
 test "each obstacle" {
   expect Plan {}.obstacle(example(), :player, 4, letter('D')) is none
   expect Plan {}.obstacle(example(), :player, 5, letter('D')) == :too_wide
