@@ -5,7 +5,7 @@ import ./branch { Branch, Letter, Night, Side, arrival_night, night_count }
 import ./dawn { Dawn }
 import ./level { Level, has_soldier }
 import ./orders { Order }
-import ./plan { Plan, Soldier }
+import ./plan { Plan, Soldier, staying_home }
 import ./strategy { Choice }
 
 // The brood that each colony has saved.
@@ -114,19 +114,38 @@ pub fn hint_keeps_the_secret(take game: Game, take other: Game, edit rng: random
 }
 
 // `score` includes this night, and `tickets` is the share of `mix` that the rival's plan had.
-pub data Report { night: Night, dawn: Dawn, score: Score, mix: List<Choice>, tickets: Int }
+// `stayed_home` is the part of the player's plan that the draft left out.
+pub data Report {
+  night: Night,
+  dawn: Dawn,
+  score: Score,
+  mix: List<Choice>,
+  tickets: Int,
+  stayed_home: Plan = Plan {},
+}
 
-pub data StillWaiting { soldiers: List<Soldier> }
+// Why a night couldn't start. `waiting` has each waiting soldier at its usual home, and `homes` are
+// those that have no room for theirs.
+pub type NotReady = nobody_sent | no_room(homes: List<Letter>, waiting: Plan)
+
+// The plan that the player would have typed, to send everyone who is waiting home.
+spec fn Game.whole_plan(self) -> Plan { @draft.laid_over(staying_home(@branch.level, :player)) }
 
 // Plays the draft against the computer's plan, and moves on to the next dusk if there is one.
+// Soldiers that are still waiting stay home.
 pub fn Game.play_night(edit self) -> Report {
   require not @is_over
 
-  claim succeeds == (old @draft).is_legal(old @branch, :player)
+  claim succeeds
+    == (old @draft != Plan {} and (old self).whole_plan().is_legal(old @branch, :player))
+  claim if (old @draft).is_legal(old @branch, :player) { succeeds }
   claim if fails { identical(self, old self) }
   claim if succeeds {
-    result.dawn
-      == Dawn { branch: old @branch, player: old @draft, rival: old @commitment.choice.plan }
+    result.dawn == Dawn {
+      branch: old @branch,
+      player: (old self).whole_plan(),
+      rival: old @commitment.choice.plan,
+    }
   }
 
   claim if succeeds { result.dawn.rival.is_legal(old @branch, :rival) }
@@ -180,9 +199,13 @@ pub fn Game.play_night(edit self) -> Report {
     }
   }
 
-  waiting = @draft.waiting(@branch.level, :player)
-  if not waiting.is_empty() { fail StillWaiting { soldiers: waiting } }
+  if @draft == Plan {} { fail NotReady.nobody_sent }
+  stayed_home = @draft.waiting_at_home(@branch.level)
+  whole = @draft.laid_over(stayed_home)
+  crowded = whole.crowded_doors(@branch)
+  if not crowded.is_empty() { fail NotReady.no_room(crowded, stayed_home) }
 
+  @draft = whole
   played = Dawn { branch: @branch, player: @draft, rival: @commitment.choice.plan }
   @score.player += played.brood_saved(:player)
   @score.rival += played.brood_saved(:rival)
@@ -192,6 +215,7 @@ pub fn Game.play_night(edit self) -> Report {
     score: @score,
     mix: @commitment.mix,
     tickets: @commitment.choice.tickets,
+    stayed_home,
   }
 
   if @night == night_count {

@@ -22,17 +22,33 @@ test "a game lasts five nights, and the score adds up" {
   expect game.is_over
 }
 
-test "the night doesn't start while a soldier is waiting" {
+test "soldiers that are waiting stay home, and join one that's there" {
   var game = Game.new(1, 5)
-  expect play(edit game, "a5 b34 c6") fails StillWaiting { soldiers: [1, 2] }
+  report = play(edit game, "d2 c6")
+  expect report.stayed_home == plan_of("A-CAB-")
+  expect report.dawn.player == plan_of("ADCABC") and report.score.player == 9
+}
+
+test "the night doesn't start until a soldier has been sent" {
+  var game = Game.new(1, each(1..=6))
+  before = copy game
+  expect game.play_night() fails :nobody_sent
+  expect game == before
+}
+
+test "the night doesn't start while a waiting soldier has no room at home" {
+  var game = Game.new(1, 5)
+  expect play(edit game, "a5 b34 c6") fails :no_room([0, 1], _)
+  expect game.draft == plan_of("--BBAC")
   expect game.night == 1
   expect play(edit game, "c1 d2").dawn.player == plan_of("CDBBAC")
 }
 
 test "the night doesn't wait for a soldier that the player lacks" {
   var game = Game.new(1, 6)
-  expect play(edit game, "a5 b34") fails StillWaiting { soldiers: [1, 2] }
+  expect play(edit game, "a5 b34") fails :no_room([0, 1], _)
   expect play(edit game, "c12").dawn.player == plan_of("CCBBA-")
+  expect play(edit game, "a14").stayed_home == plan_of("-BC-B-")
 }
 
 test "the computer plays the same plan whatever the player does" {

@@ -39,8 +39,8 @@ fn give_orders(edit game: Game, line: Str) {
 
 // Returns none if the night couldn't start.
 fn play_night(edit game: Game) -> Report? {
-  report = game.play_night() catch e {
-    Console.print(view.still_waiting(e.soldiers))
+  report = game.play_night() catch reason {
+    Console.print(view.not_ready(reason))
     return none
   }
 

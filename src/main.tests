@@ -149,8 +149,10 @@ fn plan_in(line: Str) -> Plan {
 
 test "refused lines and second thoughts don't change the night" with scenarios {
   with_tool(() => {
-    fumbled = transcript("d1\nCLEAR\n\nwhat\nb25\r\ngo\nc3 a6\nlook\nhelp\n A14 c36\n Go \n")
-    expect fumbled.contains("Still waiting: 1 3 4 6\n6 is too wide for door A.\n")
+    fumbled = transcript("d1\nCLEAR\n\nwhat\nb25 a3\r\ngo\nc3 a6\nlook\nhelp\n A14 c36\n Go \n")
+    expect fumbled.contains(
+      "no room for 1+4 at A. Move someone first.\n6 is too wide for door A.\n"
+    )
     expect fumbled.cut_text("=== Dawn").1 == transcript(night_at_home).cut_text("=== Dawn").1
   })
 }
@@ -184,6 +186,22 @@ test "each refusal says why, and leaves the draft as it was" with scenarios {
 
   with_tool(() => {
     expect answer("a5\n", "{line}\n") == "{reason}\n{answer("a5\n", "")}"
+  })
+}
+
+test "a go that's refused says why, and changes nothing" with scenarios {
+  no_room = "Not everyone can stay home: there's no room"
+  (draft, reason) = each(
+    ("", "Send at least one soldier first. The rest will stay home."),
+    ("a5", "{no_room} for 1+4 at A. Move someone first."),
+    ("a2", "{no_room} for 1+4 at A. Move someone first."),  // 1 alone would fit.
+    ("a2 d1", "{no_room} for 4 at A. Move someone first."),  // Two heads are too wide.
+    ("c12 b6", "{no_room} for 5 at B, or for 3 at C. Move someone first."),  // C is wide enough.
+  )
+
+  with_tool(() => {
+    expect answer("{draft}\n", "go\n") == "{reason}\n{answer("", draft)}"
+    expect answer("{draft}\ngo\n", "hint\ngo") == answer("{draft}\n", "hint\ngo")
   })
 }
 

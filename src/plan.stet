@@ -162,6 +162,20 @@ pub fn Plan.has_room_at(self, branch: Branch, letter: Letter) -> Bool {
   branch.door(letter) is some(door) and heads.count <= 2 and heads.width <= door.width
 }
 
+// Lists the doorways where this plan puts more heads than there's room for.
+pub fn Plan.crowded_doors(self, branch: Branch) -> List<Letter> {
+  claim every letter: Letter {
+    result.has(letter) == (@count_at(letter) > 0 and not @has_room_at(branch, letter))
+  }
+
+  var crowded = List<Letter>()
+  for letter in 0..letter_count {
+    if @heads_at(letter).count > 0 and not @has_room_at(branch, letter) { crowded.push(letter) }
+  }
+
+  crowded
+}
+
 // Where one of the player's soldiers stays if it has no orders.
 table usual_home(soldier: Soldier) -> Letter {
   1 or 4 => 0
@@ -280,7 +294,7 @@ spec fn home_post(level: Level, side: Side, soldier: Soldier) -> Letter? {
   (if side == :player { 0 } else { 23 }) + (soldier - 1) % 3
 }
 
-spec fn staying_home(level: Level, side: Side) -> Plan {
+pub spec fn staying_home(level: Level, side: Side) -> Plan {
   Plan {
     posts: [
       home_post(level, side, 1),

@@ -2,7 +2,7 @@
 import ./branch { Branch, Door, Letter, Night, Side, is_home, max_width, night_count }
 import ./coach
 import ./dawn { Dawn, will_split }
-import ./game { Report, Score }
+import ./game { NotReady, Report, Score }
 import ./level { Level, even_level, soldiers_of }
 import ./orders { Refusal }
 import ./strategy { total_tickets }
@@ -134,8 +134,14 @@ pub fn refusal(reason: Refusal, level: Level) -> Text {
   }
 }
 
-pub fn still_waiting(soldiers: [Soldier]) -> Text {
-  "Every soldier needs a doorway, even one it can't fill. Still waiting: {joined(soldiers, " ")}"
+pub fn not_ready(reason: NotReady) -> Text {
+  match reason {
+    :nobody_sent => "Send at least one soldier first. The rest will stay home."
+    :no_room(homes, waiting) => {
+      places = homes.map(home => "for {joined(waiting.soldiers_at(home), "+")} at {name(home)}")
+      "Not everyone can stay home: there's no room {places.join(", or ")}. Move someone first."
+    }
+  }
 }
 
 fn subject(side: Side) -> Str {
@@ -224,10 +230,13 @@ fn coach_text(review: coach.Review, report: Report) -> Text {
 
 pub fn dawn(report: Report) -> Text {
   played = report.dawn
-  var lines: List<Text> = [
-    heading("Dawn after night {report.night}"),
-    "         door    your heads   rival's heads",
-  ]
+  var lines = List<Text>()
+  if report.stayed_home != Plan {} {
+    lines.push("Staying home: {plan_text(report.stayed_home, played.branch)}")
+  }
+
+  lines.push(heading("Dawn after night {report.night}"))
+  lines.push("         door    your heads   rival's heads")
 
   for (keeper, title) in door_groups {
     for index, (letter, door) in played.branch.kept_by(keeper) {
@@ -295,7 +304,7 @@ pub const help = """
     raided is lost, but your three homes are always yours.
 
     a5 b34   send soldier 5 to door A, and soldiers 3 and 4 to door B
-    go       play the night, once every soldier has a doorway
+    go       play the night; soldiers left waiting stay home (A14 B25 C36)
     hint     draft a strong plan, to play or to change
     clear    call all your soldiers back
     look     show the branch again

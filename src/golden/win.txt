@@ -14,7 +14,7 @@ Whoever saves more brood in five nights wins. If you're new, try --level 1.
   raided is lost, but your three homes are always yours.
 
   a5 b34   send soldier 5 to door A, and soldiers 3 and 4 to door B
-  go       play the night, once every soldier has a doorway
+  go       play the night; soldiers left waiting stay home (A14 B25 C36)
   hint     draft a strong plan, to play or to change
   clear    call all your soldiers back
   look     show the branch again
