@@ -24,6 +24,12 @@ const level_6: [u8] = embed "golden/level_6.txt"
 const one_night: [u8] = embed "golden/one_night.txt"
 const win: [u8] = embed "golden/win.txt"
 const loss: [u8] = embed "golden/loss.txt"
+const one_twig: [u8] = embed "golden/one_twig.txt"
+const one_spare: [u8] = embed "golden/one_spare.txt"
+const go_too_soon: [u8] = embed "golden/go_too_soon.txt"
+const displaced: [u8] = embed "golden/displaced.txt"
+const level_6_at_home: [u8] = embed "golden/level_6_at_home.txt"
+const few_orders: [u8] = embed "golden/few_orders.txt"
 
 fn expect_output(args: Str, input: Str, expected: [u8]) {
   with_tool(() => {
@@ -56,6 +62,34 @@ test "a game that's won with the best replies, word for word" with scenarios {
 
 test "a game that's lost by staying home, word for word" with scenarios {
   expect_output("--seed 10", night_at_home.repeat(5), loss)
+}
+
+test "one twig, with the rest staying home, word for word" with scenarios {
+  expect_output("--seed 3", "d14\ngo\n", one_twig)
+}
+
+test "a spare soldier that stays home, word for word" with scenarios {
+  expect_output("--seed 3", "d14 f26 g5\ngo\nquit\n", one_spare)
+}
+
+test "go before any soldier is sent, word for word" with scenarios {
+  expect_output("--seed 3", "go\nd14 z3\ngo\nd14\nclear\ngo\na1\ngo\ngo\nquit\n", go_too_soon)
+}
+
+test "soldiers that lost their place staying home, word for word" with scenarios {
+  expect_output("--seed 3", "d14\nd23\nc5 f6\ngo\n", displaced)
+}
+
+test "staying home at level 6, word for word" with scenarios {
+  expect_output("--seed 3 --level 6", "d14\ngo\n", level_6_at_home)
+}
+
+test "a whole game with few orders, word for word" with scenarios {
+  expect_output(
+    "--seed 3 --level 1",
+    "d14\ngo\nb25\ngo\na23 b16 c45\ngo\nc3\ngo\na14 b5\ngo\n",
+    few_orders,
+  )
 }
 
 test "the best reply can be typed as it's written, and then no plan does better" with scenarios {
