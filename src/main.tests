@@ -171,6 +171,58 @@ test "any legal plan can be typed over any draft, and is the one that's played" 
   })
 }
 
+test "go does what typing the whole plan would, or is refused if that would be" with scenarios {
+  set_time_limit(120s)
+  level = each(1..=6)
+  var game = Game.new(u64(level), level), rng = random.new(level)
+  var short_input = "", whole_input = "", expected = List<Text>(), refusal_count = 0
+  while not game.is_over {
+    // This keeps a random part of a legal plan, and writes out the rest by the ticket's table.
+    plan = rng.choice(legal_plans(game.branch, :player)) else panic("there are many plans")
+    var sent = "", staying: List<Text> = ["", "", ""]
+    for index, post in plan.posts {
+      letter = post else continue
+      if rng.below(2) == 0 {
+        sent.add("{Char(u8('a' + letter))}{index + 1} ")
+      } else {
+        staying[index % 3].add("{index + 1}")
+      }
+    }
+
+    if sent.is_empty() { continue }
+    rest = List
+      .filled_by(3, home => "ABC"[home..home + 1] + staying[home])
+      .filter(order => order.size > 1)
+      .join(" ")
+
+    short_input.add("clear\n{sent}\ngo\n")
+    game.give_orders(orders.parse(sent + rest, level)) catch _ {
+      refusal_count += 1
+      continue
+    }
+
+    _ = game.play_night()
+    whole_input.add("{sent}{rest}\ngo\n")
+    if not rest.is_empty() { expected.push("Staying home: {rest}") }
+  }
+
+  with_tool(() => {
+    args = "--seed {level} --level {level}"
+    short = run_command(args, input: short_input).stdout
+    whole = run_command(args, input: whole_input).stdout
+    referee.check_game(whole, level)
+    expect without_drafts(short) == without_drafts(whole)
+    expect lines_starting(short, "Staying home") == expected
+    expect lines_starting(whole, "Staying home") == []
+    expect lines_starting(short, "Not everyone can stay home").size == refusal_count
+  })
+}
+
+// Leaves out all that's printed between each night's commitment and its dawn.
+fn without_drafts(text: Str) -> List<Text> {
+  text.split_text("=== Dawn").map(part => "{part.cut_text("The rival has committed").0}")
+}
+
 // Reads the plan in a line such as "You played A14 B25 C36. Nests taken: none."
 fn plan_in(line: Str) -> Plan {
   var plan = Plan {}
