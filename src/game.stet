@@ -148,6 +148,19 @@ pub fn Game.play_night(edit self) -> Report {
     }
   }
 
+  // No soldier that the player placed is moved, and just the others are said to have stayed home.
+  claim if succeeds {
+    every soldier: Soldier {
+      if (old @draft).post_of(soldier) is some(letter) {
+        result.dawn.player.post_of(soldier) == letter
+          and result.stayed_home.post_of(soldier) is none
+      } else {
+        result.stayed_home.post_of(soldier) == result.dawn.player.post_of(soldier)
+      }
+    }
+  }
+
+  claim if succeeds { result.dawn.player.is_legal(old @branch, :player) }
   claim if succeeds { result.dawn.rival.is_legal(old @branch, :rival) }
   claim if succeeds {
     result.mix == old @commitment.mix and result.tickets == old @commitment.choice.tickets
@@ -202,7 +215,9 @@ pub fn Game.play_night(edit self) -> Report {
   if @draft == Plan {} { fail NotReady.nobody_sent }
   stayed_home = @draft.waiting_at_home(@branch.level)
   whole = @draft.laid_over(stayed_home)
+  prove whole == @whole_plan()
   crowded = whole.crowded_doors(@branch)
+  prove crowded.is_empty() == whole.fits(@branch, :player)
   if not crowded.is_empty() { fail NotReady.no_room(crowded, stayed_home) }
 
   @draft = whole
@@ -225,4 +240,17 @@ pub fn Game.play_night(edit self) -> Report {
   }
 
   report
+}
+
+// A night in which soldiers stay home has the same report, and leaves the same game, as one in
+// which the player drafted that whole plan. Nothing calls this, since it's here to be proved.
+pub fn staying_home_is_like_being_sent(take game: Game) -> Bool {
+  require not game.is_over
+  claim result
+
+  var other = copy game
+  report = game.play_night() catch _ { return true }
+  other.draft = report.dawn.player
+  other_report = other.play_night() catch _ { return false }
+  game == other and other_report == Report { ..report, stayed_home: Plan {} }
 }
