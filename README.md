@@ -2,7 +2,8 @@
 
 A game of secret deployment for the terminal. Your turtle ant soldiers have heads 1 to 6 wide,
 and so do a rival colony's. Each night you both send every soldier to hold a door of your own or to
-seize an empty twig. Whoever saves more brood in five nights wins.
+seize an empty twig, and any of yours with no orders stay home. Whoever saves more brood in five
+nights wins.
 
     stet build
     tmp/main --level 1   # start here if you're new
@@ -22,6 +23,13 @@ Type a door's letter and its soldiers, and then `go`. With `--seed 3`, `d14 f26 
              E twig   -            -             nobody took it
              F twig  (22666666)    -             You took it: +4
              G twig  (55555.)      -             nobody took it
+
+You need only give the orders that matter. At `go`, soldiers that are still waiting stay at their
+usual homes: 1 and 4 at A, 2 and 5 at B, and 3 and 6 at C. They count just as if you had sent them.
+So `d14` and `go` play B25 C36 D14, and print `Staying home: B25 C36` before the dawn.
+
+`go` is refused if you've sent nobody, so typing it twice doesn't throw away a night. It's also
+refused if a home has no room for those waiting, as after `a5`, which leaves none for 1 and 4.
 
 `hint` drafts a strong plan for you, and `mix` shows the plans that the rival drew from last night.
 There are also `clear`, `look`, `help` and `quit`.
@@ -61,6 +69,9 @@ far. It then draws one of the plans that kept coming up.
 - **Plans.** In a night that's played, every soldier that a colony has is at exactly one doorway,
   which is its colony's own or an empty twig's. No head or pair is too wide for its hole, and at most
   two share it. Staying home is always a legal plan, and `go` accepts any legal draft.
+- **Staying home.** `go` never moves a soldier that you placed, and puts each of the others at its
+  usual home. It's accepted just when you've placed someone and that whole plan is legal. The night's
+  outcome, and the game that follows, are the same as if you had drafted the whole plan.
 - **Levels.** A game keeps the level that it started with. A soldier that a colony lacks is in no
   draft, hint, mix, best reply or played plan.
 - **Orders.** A line is accepted just when it's well formed, names only soldiers that you have and
@@ -102,7 +113,8 @@ draft exists.
   whole games out again from the printed text: the last draft, both plans, each door's fate, the
   nests, the score and the winner. Other tests check that `mix` shows only a night that's over, and
   that quitting reveals no plan. The coach's rounding, its choice between its two verdicts, each
-  level's soldiers and fits, and the level that's suggested are tested too.
+  level's soldiers and fits, and the level that's suggested are tested too. So are the line that
+  lists who stays home, and which homes a refused `go` names.
 - **That the computer plays well.** On sample first nights, and on later ones with nests, a perfect
   reply gains less than one brood a night more than it would against a perfect mix. That isn't a
   guarantee: in a separate measurement of 8,000 nights, the average was 0.43 and the worst was 1.21.
