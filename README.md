@@ -66,45 +66,44 @@ far. It then draws one of the plans that kept coming up.
 
 ## How it's checked
 ### Proved
-- **Plans.** In a night that's played, every soldier that a colony has is at exactly one doorway,
-  which is its colony's own or an empty twig's. No head or pair is too wide for its hole, and at most
-  two share it. Staying home is always a legal plan, and `go` accepts any legal draft.
+- **Plans.** A plan is legal when each soldier that the colony has is at exactly one doorway, which is
+  its own or an empty twig's, with at most two heads to a door and no head or pair too wide for it.
+  Both plans in every night that's played are legal. You always have a legal plan, since you can send
+  all your soldiers to their usual homes, and `go` accepts any legal plan.
 - **Staying home.** `go` never moves a soldier that you placed, and puts each of the others at its
-  usual home. It's accepted just when you've placed someone and that whole plan is legal. The night's
-  outcome, and the game that follows, are the same as if you had drafted the whole plan.
+  usual home. It's refused only if you've placed nobody, or a home has no room for those waiting. The
+  night, and the game that follows, go just as if you had drafted the whole plan.
 - **Levels.** A game keeps the level that it started with. A soldier that a colony lacks is in no
   draft, hint, mix, best reply or played plan.
-- **Orders.** A line is accepted just when it's well formed, names only soldiers that you have and
-  none twice, and those fit their doors by themselves. Each of them then stands at the door that it
-  was sent to. Any other soldier stays put, unless its doorway is now too full, and then it's waiting.
-  Orders, `hint` and `clear` change only your draft, and refused orders or a refused `go` change
-  nothing.
+- **Orders.** A line of orders is accepted just when each door's letter is followed by soldiers that
+  you have, none is named twice, and they would fit at those doors with nobody else there. Each then
+  stands where you sent it. Any other soldier stays put, unless its doorway is now too full, and then
+  it's waiting. Orders, `hint` and `clear` change only your draft. Refused orders, or a refused `go`,
+  change nothing.
 - **Doors.** Nobody holds or takes a door without filling it exactly. A door of your own that you
   fill holds, and a twig that only you fill is yours. If both fill it, a pair beats a lone head, then
   the widest head wins, and equal fits get nothing. The rule favors neither colony.
 - **Score.** Both start at 0, and each night a colony gains just the brood behind the doors that it
   held or took. No door counts for both. The game ends after the fifth night.
-- **Nests.** The next night has the same homes, each twig or nest that was won, 1 wider unless it
-  split, and four new twigs, and nothing else. Those have different widths and the brood that
-  NOTES.md gives for that night, and never replace a nest.
-- **The commitment.** The plan that the computer plays is the one it had at dusk, and no command
-  changes it during the night. A hint is the same whatever it has committed to.
-- **The mix.** The list of legal plans leaves none out, and the computer's mix is never empty. Each
-  plan in it holds some tickets, and the computer draws one ticket and commits to that ticket's plan.
-- **The coach.** It's only ever asked about a night that has been played. The leads that it works out,
-  for your plan and for the best reply, are exact, with each plan in the rival's mix counted by its
-  tickets. The best reply was legal for you that night, and no legal plan has a higher lead.
-
-The computer can't see your plan, since it chooses from the branch and the seed before the night's
-draft exists.
+- **Nests.** Homes never change. A twig or nest that a colony took or held is its nest the next night,
+  1 wider, unless it split. The others are gone. Each night brings four new twigs, with different
+  widths and the brood that NOTES.md gives, and they never replace a nest.
+- **The commitment.** The computer draws its plan at dusk, before you have a draft, and plays that
+  plan. Orders, `hint`, `clear` and a refused `go` can't change it, and `hint` doesn't look at it.
+- **The mix.** The computer's list of legal plans leaves none out. Its mix is never empty, and it
+  draws from it once, as in a raffle: each plan holds some tickets, which give it its chance.
+- **The coach.** Your plan's lead and the best reply's are added up exactly over the rival's mix, with
+  each plan counted by its tickets. The best reply was legal for you that night, and no legal plan
+  has a higher lead.
 
 ### Where the proofs stop
-- They cover the game's state and when the coach is asked, and not the rest of src/main.stet, which
-  passes on your lines and options, or src/view.stet, which prints the game. So they don't show that
-  the computer's plan stays off the screen until dawn. They take the tables of homes and of each
+- They cover the rules, and not the code that reads your options and picks the command for each line
+  (src/main.stet), or that prints the game (src/view.stet). They take the tables of homes and of each
   level's soldiers as given.
-- They're about calls that return, so they don't rule out a crash. Overflow, indexes and that no night
-  is played after the last are checked at run time.
+- They don't show that the computer's plan stays secret until dawn. That nothing on the screen gives
+  it away early, including a hint or the coach, is only tested.
+- They don't rule out a crash. Overflow, indexes and that no night is played after the last are
+  checked at run time.
 - They say nothing of how random the random numbers are, or of which plans get into the mix.
   A mix of one plan meets them.
 
@@ -112,9 +111,9 @@ draft exists.
 - **All that's printed,** including the homes' sizes and the reason for a refusal. A referee works
   whole games out again from the printed text: the last draft, both plans, each door's fate, the
   nests, the score and the winner. Other tests check that `mix` shows only a night that's over, and
-  that quitting reveals no plan. The coach's rounding, its choice between its two verdicts, each
-  level's soldiers and fits, and the level that's suggested are tested too. So are the line that
-  lists who stays home, and which homes a refused `go` names.
+  that quitting reveals no plan. The coach's averaging and rounding, its choice between its two
+  verdicts, each level's soldiers and fits, and the level that's suggested are tested too. So are the
+  line that lists who stays home, and which homes a refused `go` names.
 - **That the computer plays well.** On sample first nights, and on later ones with nests, a perfect
   reply gains less than one brood a night more than it would against a perfect mix. That isn't a
   guarantee: in a separate measurement of 8,000 nights, the average was 0.43 and the worst was 1.21.
