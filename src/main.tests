@@ -30,6 +30,8 @@ const go_too_soon: [u8] = embed "golden/go_too_soon.txt"
 const displaced: [u8] = embed "golden/displaced.txt"
 const level_6_at_home: [u8] = embed "golden/level_6_at_home.txt"
 const few_orders: [u8] = embed "golden/few_orders.txt"
+const help_example: [u8] = embed "golden/help_example.txt"
+const no_room_at_level_6: [u8] = embed "golden/no_room_at_level_6.txt"
 
 fn expect_output(args: Str, input: Str, expected: [u8]) {
   with_tool(() => {
@@ -90,6 +92,14 @@ test "a whole game with few orders, word for word" with scenarios {
     "d14\ngo\nb25\ngo\na23 b16 c45\ngo\nc3\ngo\na14 b5\ngo\n",
     few_orders,
   )
+}
+
+test "the help's example and then go, word for word" with scenarios {
+  expect_output("--seed 3", "what\na14 b25\ngo\nhelp\n", help_example)
+}
+
+test "a refused go and then the help's example at level 6, word for word" with scenarios {
+  expect_output("--seed 3 --level 6", "a5 b34\ngo\na14 b25\ngo\n", no_room_at_level_6)
 }
 
 test "the best reply can be typed as it's written, and then no plan does better" with scenarios {

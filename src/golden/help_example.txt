@@ -1,0 +1,107 @@
+HEADS IN THE DOORWAYS
+
+Your turtle ant soldiers plug nest holes with their heads. They are named for
+their widths, from 1 to 6, and so are a rival colony's. Each night you both
+send soldiers, in secret, to doors of your own or to empty twigs.
+Whoever saves more brood in five nights wins. If you're new, try --level 1.
+
+- A door holds only if one head, or a pair, fills its width exactly. Then its
+  brood is saved. Any gap lets the raiders in.
+- Fill an empty twig to take it as a nest, and save its brood too. If you both
+  fill it, a pair beats a lone head, and between pairs the widest head wins.
+  Equal fits are a deadlock, and nobody gets it.
+- A nest wears 1 wider each day, and splits after a night at 9. One that's
+  raided is lost, but your three homes are always yours.
+
+  a14 b25  send soldiers 1 and 4 to door A, and soldiers 2 and 5 to door B
+  go       play the night; soldiers left waiting stay home (A14 B25 C36)
+  hint     draft a strong plan, to play or to change
+  clear    call all your soldiers back
+  look     show the branch again
+  mix      show the plans that the rival drew from last night
+  help     show this again
+  quit     leave the game
+
+=== Night 1 of 5 === Brood saved: you 0, rival 0 =======================
+Level 5. Your soldiers: 1 2 3 4 5 6. The rival's: 1 2 3 4 5 6.
+         door    brood  width  doorway      filled by, strongest first
+Yours    A home      3      5  (.....)      1+4  2+3  5
+         B home      5      7  (.......)    1+6  2+5  3+4
+         C home      6      9  (.........)  3+6  4+5
+Empty    D twig      5      5  (.....)      1+4  2+3  5
+         E twig      4      4  (....)       1+3  4
+         F twig      4      8  (........)   2+6  3+5
+         G twig      5      6  (......)     1+5  2+4  6
+Rival's  X home      3      5  (.....)      1+4  2+3  5
+         Y home      5      7  (.......)    1+6  2+5  3+4
+         Z home      6      9  (.........)  3+6  4+5
+
+The rival has committed to its plan.
+Waiting for orders: 1 2 3 4 5 6
+Type a door's letter and its soldiers, as in a14 or a14 b25, or type help.
+  A home  (14444)      filled, for 3 brood
+  B home  (2255555)    filled, for 5 brood
+Waiting for orders: 3 6
+Staying home: C36
+
+=== Dawn after night 1 =================================================
+         door    your heads   rival's heads
+Yours    A home  (14444)                     You held it: +3
+         B home  (2255555)                   You held it: +5
+         C home  (333666666)                 You held it: +6
+Empty    D twig   -           (14444)        Rival took it: +5
+         E twig   -            -             nobody took it
+         F twig   -            -             nobody took it
+         G twig   -            -             nobody took it
+Rival's  X home                -             raided
+         Y home               (2255555)      Rival held it: +5
+         Z home               (333666666)    Rival held it: +6
+
+You played A14 B25 C36. Nests taken: none. Brood saved: 14.
+Rival played D14 Y25 Z36. Nests taken: D. Brood saved: 16.
+The rival had 8 plans in its mix, and gave this one a chance of 49%.
+Against that whole mix, your plan's average lead was -1.3.
+The best reply was B25 C36 D14, at +0.7.
+
+=== Night 2 of 5 === Brood saved: you 14, rival 16 =====================
+Level 5. Your soldiers: 1 2 3 4 5 6. The rival's: 1 2 3 4 5 6.
+         door    brood  width  doorway      filled by, strongest first
+Yours    A home      3      5  (.....)      1+4  2+3  5
+         B home      5      7  (.......)    1+6  2+5  3+4
+         C home      6      9  (.........)  3+6  4+5
+Empty    H twig      6      5  (.....)      1+4  2+3  5
+         I twig      4      7  (.......)    1+6  2+5  3+4
+         J twig      5      6  (......)     1+5  2+4  6
+         K twig      7      4  (....)       1+3  4
+Rival's  D nest      5      6  (......)     1+5  2+4  6
+         X home      3      5  (.....)      1+4  2+3  5
+         Y home      5      7  (.......)    1+6  2+5  3+4
+         Z home      6      9  (.........)  3+6  4+5
+
+The rival has committed to its plan.
+Waiting for orders: 1 2 3 4 5 6
+HEADS IN THE DOORWAYS
+
+Your turtle ant soldiers plug nest holes with their heads. They are named for
+their widths, from 1 to 6, and so are a rival colony's. Each night you both
+send soldiers, in secret, to doors of your own or to empty twigs.
+Whoever saves more brood in five nights wins. If you're new, try --level 1.
+
+- A door holds only if one head, or a pair, fills its width exactly. Then its
+  brood is saved. Any gap lets the raiders in.
+- Fill an empty twig to take it as a nest, and save its brood too. If you both
+  fill it, a pair beats a lone head, and between pairs the widest head wins.
+  Equal fits are a deadlock, and nobody gets it.
+- A nest wears 1 wider each day, and splits after a night at 9. One that's
+  raided is lost, but your three homes are always yours.
+
+  a14 b25  send soldiers 1 and 4 to door A, and soldiers 2 and 5 to door B
+  go       play the night; soldiers left waiting stay home (A14 B25 C36)
+  hint     draft a strong plan, to play or to change
+  clear    call all your soldiers back
+  look     show the branch again
+  mix      show the plans that the rival drew from last night
+  help     show this again
+  quit     leave the game
+You leave the branch. Brood saved: you 14, rival 16.
+To play these twigs again, start with --seed 3.
