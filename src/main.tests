@@ -115,6 +115,32 @@ test "the best reply can be typed as it's written, and then no plan does better"
   })
 }
 
+// Reads the orders that the game offers as examples, in its help and for a line that it can't read.
+fn example_orders(args: Str) -> Set<Text> {
+  text = run_command(args, input: "what\n").stdout
+  in_help = text.lines().filter(line => line.contains("  send soldier"))
+  [refusal] = lines_starting(text, "Type a door's letter") else panic("no refusal")
+  in_refusal = refusal.cut_text("as in ").1 else panic("no example")
+  expect in_help.size > 0
+  Set.of(
+    in_help.map(line => "{line.trim().cut_text("  ").0}")
+      + in_refusal.cut(',').0.split_text(" or ").map(orders => "{orders}")
+  )
+}
+
+test "every example of orders, and then go, plays any night at any level" with scenarios {
+  set_time_limit(120s)
+  level = each(1..=6)
+  args = "--seed {level} --level {level}"
+  with_tool(() => {
+    for example in example_orders(args) {
+      text = run_command(args, input: "{example}\ngo\n".repeat(5)).stdout
+      played = lines_starting(text, "You played")
+      expect played.size == 5 and played.all(line => line.contains(example.upper_ascii()))
+    }
+  })
+}
+
 test "the coach says nothing until a night has been played" with scenarios {
   with_tool(() => {
     text = transcript("go\nhint\nlook\nmix\nhelp\n\nquit\n")
