@@ -26,6 +26,7 @@
 9. `go` never moves a soldier that I placed.
 10. A night in which soldiers stay home goes just as it would if I had typed the whole plan.
 11. A `go` that's refused changes nothing, and says why.
+12. At every level, typing the help's example at the start of a night and then `go` plays that night.
 
 ## Other rules
 - Each night brings four empty twigs of different widths from 4 to 8. They hold 3 to 6 brood on the

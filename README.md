@@ -1,9 +1,8 @@
 # Heads in the Doorways
 
 A game of secret deployment for the terminal. Your turtle ant soldiers have heads 1 to 6 wide,
-and so do a rival colony's. Each night you both send every soldier to hold a door of your own or to
-seize an empty twig, and any of yours with no orders stay home. Whoever saves more brood in five
-nights wins.
+and so do a rival colony's. Each night you both send soldiers to hold doors of your own or to seize
+empty twigs, and any of yours with no orders stay home. Whoever saves more brood in five nights wins.
 
     stet build
     tmp/main --level 1   # start here if you're new
@@ -113,7 +112,8 @@ far. It then draws one of the plans that kept coming up.
   nests, the score and the winner. Other tests check that `mix` shows only a night that's over, and
   that quitting reveals no plan. The coach's averaging and rounding, its choice between its two
   verdicts, each level's soldiers and fits, and the level that's suggested are tested too. So are the
-  line that lists who stays home, and which homes a refused `go` names.
+  line that lists who stays home, and which homes a refused `go` names. Each example of orders that
+  the game prints is typed and played, on every night of a game at each level.
 - **That the computer plays well.** On sample first nights, and on later ones with nests, a perfect
   reply gains less than one brood a night more than it would against a perfect mix. That isn't a
   guarantee: in a separate measurement of 8,000 nights, the average was 0.43 and the worst was 1.21.

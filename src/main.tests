@@ -297,7 +297,7 @@ test "look, help and a blank line show things again, and clear empties the draft
 
 test "each refusal says why, and leaves the draft as it was" with scenarios {
   (line, reason) = each(
-    ("b5 c", "Type a door's letter and its soldiers, as in a5 or a5 b34, or type help."),
+    ("b5 c", "Type a door's letter and its soldiers, as in a14 or a14 b25, or type help."),
     ("b5 c7", "There's no soldier 7. Yours are 1 to 6."),
     ("b5 c5", "You named soldier 5 twice, and it can stand in just one place."),
     ("b5 m1", "There's no door M tonight."),

@@ -2,7 +2,7 @@ HEADS IN THE DOORWAYS
 
 Your turtle ant soldiers plug nest holes with their heads. They are named for
 their widths, from 1 to 6, and so are a rival colony's. Each night you both
-send every soldier, in secret, to a door of your own or to an empty twig.
+send soldiers, in secret, to doors of your own or to empty twigs.
 Whoever saves more brood in five nights wins. If you're new, try --level 1.
 
 - A door holds only if one head, or a pair, fills its width exactly. Then its
@@ -13,7 +13,7 @@ Whoever saves more brood in five nights wins. If you're new, try --level 1.
 - A nest wears 1 wider each day, and splits after a night at 9. One that's
   raided is lost, but your three homes are always yours.
 
-  a5 b34   send soldier 5 to door A, and soldiers 3 and 4 to door B
+  a14 b25  send soldiers 1 and 4 to door A, and soldiers 2 and 5 to door B
   go       play the night; soldiers left waiting stay home (A14 B25 C36)
   hint     draft a strong plan, to play or to change
   clear    call all your soldiers back
