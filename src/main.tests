@@ -17,6 +17,7 @@ fn lines_starting(text: Str, start: Str) -> List<Text> {
 }
 
 const night_at_home = "a14 b25 c36\ngo\n"
+const night_by_hint = "hint\ngo\n"
 
 const level_1: [u8] = embed "golden/level_1.txt"
 const level_2: [u8] = embed "golden/level_2.txt"
@@ -32,6 +33,10 @@ const level_6_at_home: [u8] = embed "golden/level_6_at_home.txt"
 const few_orders: [u8] = embed "golden/few_orders.txt"
 const help_example: [u8] = embed "golden/help_example.txt"
 const no_room_at_level_6: [u8] = embed "golden/no_room_at_level_6.txt"
+const nest_in_reply: [u8] = embed "golden/nest_in_reply.txt"
+const nest_in_hint: [u8] = embed "golden/nest_in_hint.txt"
+const nest_at_level_6: [u8] = embed "golden/nest_at_level_6.txt"
+const nest_in_mix: [u8] = embed "golden/nest_in_mix.txt"
 
 fn expect_output(args: Str, input: Str, expected: [u8]) {
   with_tool(() => {
@@ -100,6 +105,29 @@ test "the help's example and then go, word for word" with scenarios {
 
 test "a refused go and then the help's example at level 6, word for word" with scenarios {
   expect_output("--seed 3 --level 6", "a5 b34\ngo\na14 b25\ngo\n", no_room_at_level_6)
+}
+
+test "a best reply that keeps a nest, word for word" with scenarios {
+  expect_output("--seed 7", night_by_hint.repeat(2), nest_in_reply)
+}
+
+test "a hint that keeps a nest, word for word" with scenarios {
+  expect_output("--seed 334", night_by_hint.repeat(2) + "quit\n", nest_in_hint)
+}
+
+test "a hint that keeps a nest at level 6, word for word" with scenarios {
+  expect_output("--seed 599 --level 6", night_by_hint.repeat(2), nest_at_level_6)
+}
+
+test "a plan in the mix that keeps a nest, with the same chance, word for word" with scenarios {
+  expect_output("--seed 1510", night_by_hint.repeat(4) + "mix\n", nest_in_mix)
+}
+
+test "the rival plays the plan that keeps a nest" with scenarios {
+  with_tool(() => {
+    text = run_command("--seed 1071", input: night_by_hint.repeat(4)).stdout
+    expect lines_starting(text, "Rival played")[3].starts_with("Rival played N25 S16 Y34. ")
+  })
 }
 
 test "the best reply can be typed as it's written, and then no plan does better" with scenarios {
