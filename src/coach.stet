@@ -1,6 +1,6 @@
 // The coach's word on a plan. It works from a night's report, so only once that night is over.
 import ./branch { Branch }
-import ./dawn { Dawn, as_good_leads_as_much, is_as_good }
+import ./dawn { Dawn, as_good_leads_as_much, is_as_good, wastes_no_nest }
 import ./game { Report }
 import ./plan { Plan }
 import ./strategy { Choice, sound_plans }
@@ -39,7 +39,7 @@ proof fn as_good_does_as_well(branch: Branch, plan: Plan, other: Plan, mix: [Cho
 // It's enough to try the sound plans, since every other legal plan has one that's as good.
 fn best_reply(branch: Branch, mix: [Choice]) -> Plan {
   require every choice in mix { choice.tickets > 0 }
-  claim result.is_legal(branch, :player)
+  claim result.is_legal(branch, :player) and wastes_no_nest(result, branch, :player)
   claim every plan: Plan {
     if plan.is_legal(branch, :player) {
       lead_over(branch, plan, mix) <= lead_over(branch, result, mix)
@@ -78,6 +78,8 @@ pub fn review(report: Report) -> Review {
       lead_over(report.dawn.branch, plan, report.mix) <= result.best_lead
     }
   }
+
+  claim wastes_no_nest(result.best_reply, report.dawn.branch, :player)
 
   branch = report.dawn.branch
   reply = best_reply(branch, report.mix)

@@ -204,6 +204,46 @@ pub spec fn is_as_good(plan: Plan, other: Plan, branch: Branch, side: Side) -> B
     and pushes_as_hard(plan, other, branch)
 }
 
+// They hold the same total brood, and push equally hard for every twig.
+pub spec fn are_alike(plan: Plan, other: Plan, branch: Branch, side: Side) -> Bool {
+  is_as_good(plan, other, branch, side) and is_as_good(other, plan, branch, side)
+}
+
+// The plan fills this nest of the colony's, and the nest won't split at dawn.
+pub spec fn keeps_nest(plan: Plan, branch: Branch, side: Side, letter: Letter) -> Bool {
+  door = branch.door(letter) else return false
+  3 <= letter < 23
+    and door.keeper == side
+    and door.width < 9
+    and plan.width_at(letter) == door.width
+}
+
+// A nest is still there tomorrow just when its colony's plan keeps it, whatever the other one does.
+pub proof fn kept_nests_last(played: Dawn, side: Side, letter: Letter, nest: Door) {
+  require played.branch.door(letter) == nest and nest.keeper == side and not is_home(letter)
+  claim keeps_nest(played.plan_of(side), played.branch, side, letter)
+    == (played.door_tomorrow(letter) is not none)
+}
+
+// It keeps all the nests that the other plan keeps, and another too.
+pub spec fn keeps_more_nests(plan: Plan, other: Plan, branch: Branch, side: Side) -> Bool {
+  (every letter: Letter {
+    if keeps_nest(other, branch, side, letter) { keeps_nest(plan, branch, side, letter) }
+  })
+    and any letter: Letter {
+      keeps_nest(plan, branch, side, letter) and not keeps_nest(other, branch, side, letter)
+    }
+}
+
+// The plan gives up no nest for nothing.
+pub spec fn wastes_no_nest(plan: Plan, branch: Branch, side: Side) -> Bool {
+  every other: Plan {
+    if other.is_legal(branch, side) and are_alike(other, plan, branch, side) {
+      not keeps_more_nests(other, plan, branch, side)
+    }
+  }
+}
+
 // The player's brood less the rival's.
 pub spec fn Dawn.lead(self) -> Int { @brood_won(:player) - @brood_won(:rival) }
 

@@ -2,7 +2,7 @@
 // leaves it only in the report of a night that has been played.
 import random
 import ./branch { Branch, Letter, Night, Side, arrival_night, night_count }
-import ./dawn { Dawn }
+import ./dawn { Dawn, wastes_no_nest }
 import ./level { Level, has_soldier }
 import ./orders { Order }
 import ./plan { Plan, Soldier, staying_home }
@@ -24,6 +24,7 @@ pub type Game {
 }
   claim @commitment.choice.plan.is_legal(@branch, :rival)
   claim every choice in @commitment.mix { choice.plan.is_legal(@branch, :rival) }
+  claim every choice in @commitment.mix { wastes_no_nest(choice.plan, @branch, :rival) }
   claim @commitment.mix.has(@commitment.choice)
   claim @draft.fits(@branch, :player)
   claim every soldier: Soldier {
@@ -95,7 +96,7 @@ pub fn Game.clear_draft(edit self) {
 // out from the branch alone, so it gives nothing away.
 pub fn Game.take_hint(edit self, edit rng: random.Rng) {
   claim identical(self, Game { ..old self, draft: @draft })
-  claim @draft.is_legal(@branch, :player)
+  claim @draft.is_legal(@branch, :player) and wastes_no_nest(@draft, @branch, :player)
 
   mix = strategy.build_mix(@branch, :player, edit rng)
   @draft = strategy.draw(mix, edit rng).plan

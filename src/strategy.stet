@@ -5,7 +5,7 @@
 // its chance of being played, which approaches a mix that no reply can exploit.
 import random
 import ./branch { Branch, Door, Letter, Side, letter_count }
-import ./dawn { brood_held_before, is_as_good, strength }
+import ./dawn { brood_held_before, is_as_good, strength, wastes_no_nest }
 import ./plan { Plan, legal_plans, staying_home_is_legal }
 
 const rehearsals = 2000
@@ -83,6 +83,7 @@ proof fn candidates_compare_as_plans(
 // That leaves about twenty.
 fn candidates(branch: Branch, side: Side) -> List<Candidate> {
   claim every candidate in result { candidate.plan.is_legal(branch, side) }
+  claim every candidate in result { wastes_no_nest(candidate.plan, branch, side) }
   claim result.size > 0
   claim every plan: Plan {
     if plan.is_legal(branch, side) {
@@ -121,6 +122,7 @@ fn candidates(branch: Branch, side: Side) -> List<Candidate> {
 // Lists the plans that don't give something up for nothing, with just one of any that are alike.
 pub fn sound_plans(branch: Branch, side: Side) -> List<Plan> {
   claim result.size > 0 and every plan in result { plan.is_legal(branch, side) }
+  claim every plan in result { wastes_no_nest(plan, branch, side) }
   claim every plan: Plan {
     if plan.is_legal(branch, side) {
       any sound in result { is_as_good(sound, plan, branch, side) }
@@ -181,6 +183,7 @@ pub data Choice { plan: Plan, tickets: Int }
 // Returns a range of strong plans, with the likeliest first.
 pub fn build_mix(branch: Branch, side: Side, edit rng: random.Rng) -> List<Choice> {
   claim every choice in result { choice.plan.is_legal(branch, side) }
+  claim every choice in result { wastes_no_nest(choice.plan, branch, side) }
   claim result.size > 0 and every choice in result { choice.tickets > 0 }
 
   ours = candidates(branch, side)

@@ -1,7 +1,7 @@
 import ./dawn { Dawn }
 import ./helpers { branch_with, plan_of }
 import ./level { Level }
-import ./yardstick { brood_given_away, wasteful_plans }
+import ./yardstick { alike_plans, brood_given_away, wasteful_plans, wastes_a_nest }
 
 fn first_night(seed: Int) -> Branch {
   var made = Branch {}, rng = random.new(seed)
@@ -103,6 +103,23 @@ test "nor does one at the other levels" {
   var rng = random.new(10 * level + each(0..3))
   night = Branch { ..any_night(edit rng), level }
   expect wasteful_plans(night, side, build_mix(night, side, edit rng)) == []
+}
+
+// A plan's place in the list decides its chance, so a seed's game depends on their order too.
+test "each sound plan is the first of those alike, unless that gives up a nest for nothing" {
+  set_time_limit(120s)
+  level = each(1..=6)
+  side = each(Side.all)
+  var rng = random.new(100 * level + each(0..3))
+  night = Branch { ..any_night(edit rng), level }
+  sound = sound_plans(night, side)
+  groups = alike_plans(night, side).filter(alike => sound.any(plan => alike.has(plan)))
+  expect groups.size == sound.size
+  for index, plan in sound {
+    alike = groups[index]
+    expect alike.has(plan) and not wastes_a_nest(night, side, plan, alike)
+    expect plan == alike[0] or wastes_a_nest(night, side, alike[0], alike)
+  }
 }
 
 // Seed 7 has such a plan, as the strongest fits for its two richest twigs use different soldiers.

@@ -1,6 +1,6 @@
 // Measures how strong a mix is. It scores plans by the dawn's rules, and uses none of the
 // computer's shortcuts.
-import ./branch { Branch, Side }
+import ./branch { Branch, Letter, Side }
 import ./dawn { Dawn, strength }
 import ./plan { Plan, legal_plans }
 import ./strategy { Choice }
@@ -54,6 +54,26 @@ pub fn wasteful_plans(branch: Branch, side: Side, mix: [Choice]) -> List<Plan> {
   mix.map(choice => choice.plan).filter(plan => {
     ours = standing(branch, side, plan)
     possible.any(other => other != ours and every at in 0..ours.size { other[at] >= ours[at] })
+  })
+}
+
+// Groups the legal plans that are alike. The groups, and the plans in each, keep their order.
+pub fn alike_plans(branch: Branch, side: Side) -> List<List<Plan>> {
+  legal_plans(branch, side).group_by(plan => standing(branch, side, plan)).values()
+}
+
+// The colony's doors on the next night, if the other colony sends nobody.
+fn doors_tomorrow(branch: Branch, side: Side, plan: Plan) -> Set<Letter> {
+  tomorrow = night_of(branch, side, plan, Plan {}).next_branch()
+  Set.of(tomorrow.kept_by(side).map(((letter, _)) => letter))
+}
+
+// Says whether one of the plans that are alike leaves the colony all the same doors, and another.
+pub fn wastes_a_nest(branch: Branch, side: Side, plan: Plan, alike: [Plan]) -> Bool {
+  kept = doors_tomorrow(branch, side, plan)
+  alike.any(other => {
+    doors = doors_tomorrow(branch, side, other)
+    doors.has_all(kept) and doors.size > kept.size
   })
 }
 
