@@ -27,6 +27,8 @@
 10. A night in which soldiers stay home goes just as it would if I had typed the whole plan.
 11. A `go` that's refused changes nothing, and says why.
 12. At every level, typing the help's example at the start of a night and then `go` plays that night.
+13. Before the last night, no hint, best reply or plan in the rival's mix gives up a nest for nothing,
+    at any level. README.md says what that means.
 
 ## Other rules
 - Each night brings four empty twigs of different widths from 4 to 8. They hold 3 to 6 brood on the
@@ -57,8 +59,10 @@
 - A win suggests the next level up, and a loss the next down, if there is one. A draw or quitting
   suggests nothing. The line on playing again adds the level, unless it's 5.
 - The computer plays for tonight's margin alone, and ignores the score, even on the last night.
-- For variety, it and `hint` include plans that are nearly the best. So a perfect reply gains about
-  0.4 brood a night on it, and now and then its plan is worse than another whatever I play.
+- A plan that saves a nest has the chance of the one that it stands in for, so it changes no other
+  plan, chance or figure. Nests are kept in this way on the last night too, where either would do.
+- For variety, the computer and `hint` include plans that are nearly the best. So a perfect reply
+  gains about 0.4 brood a night on it, and now and then its plan is worse than another whatever I play.
 - A seed, a level and the same moves give the same game. The seed is printed only at the end, but the
   computer's plan isn't safe from a player who replays a seed, or searches for it.
 - `quit` or the end of the input leaves the game with exit code 0. Nothing is saved.

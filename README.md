@@ -56,12 +56,18 @@ tells you how yours would have done against the whole mix. For the night above, 
 
 Your lead is your brood that night less the rival's, averaged over the rival's plans by their
 chances. The best reply is the legal plan with the highest average lead. If yours was as high, the
-coach says that no plan would have done better. It looks at that one night, and not at later nests.
+coach says that no plan would have done better. Its figures are for that one night, and put no value
+on having a nest later.
 
 ## The rival
 The computer lists every legal plan for both colonies, and drops those that give something up for
 nothing. It rehearses the night 2,000 times, with each side answering what the other has played so
 far. It then draws one of the plans that kept coming up.
+
+Two plans are alike if they hold the same total brood behind their colony's own doors, and have
+equally strong fits at every twig. A plan gives up a nest for nothing if a legal plan that's alike
+keeps all the nests that it keeps, and another too. A nest that splits at dawn isn't kept. The rival,
+`hint` and the coach never pick such a plan.
 
 ## How it's checked
 ### Proved
@@ -94,6 +100,8 @@ far. It then draws one of the plans that kept coming up.
 - **The coach.** Your plan's lead and the best reply's are added up exactly over the rival's mix, with
   each plan counted by its tickets. The best reply was legal for you that night, and no legal plan
   has a higher lead.
+- **No nest is given up for nothing** by a hint, a best reply or any plan in the rival's mix, on any
+  night and at any level.
 
 ### Where the proofs stop
 - They cover the rules, and not the code that reads your options and picks the command for each line
@@ -103,7 +111,7 @@ far. It then draws one of the plans that kept coming up.
   it away early, including a hint or the coach, is only tested.
 - They don't rule out a crash. Overflow, indexes and that no night is played after the last are
   checked at run time.
-- They say nothing of how random the random numbers are, or of which plans get into the mix.
+- They say nothing of how random the random numbers are, or of how strong or varied the mix is.
   A mix of one plan meets them.
 
 ### Only tested
@@ -120,7 +128,7 @@ far. It then draws one of the plans that kept coming up.
   Those figures are for level 5. In a sample game at each other level, the test allows up to 1.21, and
   in 500 nights of each, the averages were 0.37 to 0.44. At level 5, the computer has to beat a greedy
   player in 800 of 1,000 games, and wins 847 (test/greedy.py, which needs Python 3.9 or later).
-- **That it wastes nothing.** On sample nights at every level, no plan in its mix or a hint's, and no
+- **That it wastes nothing else.** On sample nights at every level, no plan in its mix or a hint's, and no
   best reply, could hold more brood, or fit a twig better, at no cost elsewhere.
 - **That it mixes.** Sample nights at every level have a range of plans. On each night at level 5, its
   likeliest plan is played about as often as its share says, and the same twigs bring different

@@ -4,8 +4,10 @@
 // that the other has played so far (this is fictitious play). How often a plan was picked becomes
 // its chance of being played, which approaches a mix that no reply can exploit.
 import random
-import ./branch { Branch, Door, Letter, Side, letter_count }
-import ./dawn { brood_held_before, is_as_good, strength, wastes_no_nest }
+import ./branch { Branch, Door, Letter, Side, is_home, letter_count }
+import ./dawn {
+  brood_held_before, is_as_good, keeps_more_nests, strength, wastes_no_nest, will_split,
+}
 import ./plan { Plan, legal_plans, staying_home_is_legal }
 
 const rehearsals = 2000
@@ -73,10 +75,75 @@ proof fn candidates_compare_as_plans(
   side: Side,
 ) {
   require ours.is_true_on(branch, side) and theirs.is_true_on(branch, side)
-  claim if ours.is_as_good_as(theirs) { is_as_good(ours.plan, theirs.plan, branch, side) }
+  claim ours.is_as_good_as(theirs) == is_as_good(ours.plan, theirs.plan, branch, side)
 
   own_doors_add_up(ours.plan, branch, side, letter_count)
   own_doors_add_up(theirs.plan, branch, side, letter_count)
+}
+
+// Says whether this is a nest of the colony's that the plan keeps for tomorrow.
+fn keeps(plan: Plan, branch: Branch, side: Side, letter: Letter) -> Bool {
+  door = branch.door(letter) else return false
+  door.keeper == side
+    and not is_home(letter)
+    and not will_split(letter, door)
+    and plan.heads_at(letter).fill(door)
+}
+
+// Says whether the plan keeps all the nests that the other keeps, and another too.
+fn saves_a_nest(plan: Plan, other: Plan, branch: Branch, side: Side) -> Bool {
+  claim result == keeps_more_nests(plan, other, branch, side)
+
+  var saves = false
+  for letter in 0..letter_count {
+    ours = keeps(plan, branch, side, letter)
+    theirs = keeps(other, branch, side, letter)
+    if theirs and not ours { return false }
+    if ours and not theirs { saves = true }
+  }
+
+  saves
+}
+
+// It's as good as the other plan, and if they're alike, the other doesn't keep more nests.
+spec fn stands_in_for(plan: Plan, other: Plan, branch: Branch, side: Side) -> Bool {
+  is_as_good(plan, other, branch, side)
+    and not (is_as_good(other, plan, branch, side) and keeps_more_nests(other, plan, branch, side))
+}
+
+// A plan that's better than one that was kept, or alike with more nests, can take over from it.
+proof fn takes_over(plan: Plan, kept: Plan, branch: Branch, side: Side) {
+  claim if is_as_good(plan, kept, branch, side) and not stands_in_for(kept, plan, branch, side) {
+    every other: Plan {
+      if stands_in_for(kept, other, branch, side) { stands_in_for(plan, other, branch, side) }
+    }
+  }
+}
+
+// None is as good as another, so no two are alike.
+spec fn are_all_needed(best: [Candidate], branch: Branch, side: Side) -> Bool {
+  every i in 0..best.size, j in 0..best.size {
+    if i != j { not is_as_good(best[i].plan, best[j].plan, branch, side) }
+  }
+}
+
+// Only a candidate itself can stand in for a plan that's alike, since no other is as good as it.
+proof fn needed_wastes_no_nest(best: [Candidate], index: Int, branch: Branch, side: Side) {
+  require 0 <= index < best.size and are_all_needed(best, branch, side)
+  require every plan: Plan {
+    if plan.is_legal(branch, side) {
+      any kept in best { stands_in_for(kept.plan, plan, branch, side) }
+    }
+  }
+
+  claim wastes_no_nest(best[index].plan, branch, side)
+
+  prove every other in 0..best.size, plan: Plan {
+    if is_as_good(best[other].plan, plan, branch, side)
+        and is_as_good(plan, best[index].plan, branch, side) {
+      is_as_good(best[other].plan, best[index].plan, branch, side)
+    }
+  }
 }
 
 // Leaves out each plan that another is as good as, so that none gives something up for nothing.
@@ -97,23 +164,53 @@ fn candidates(branch: Branch, side: Side) -> List<Candidate> {
   plans = legal_plans(branch, side)
   var best = List<Candidate>()
   for done, plan in plans {
+    invariant every kept in best {
+      kept.is_true_on(branch, side) and kept.plan.is_legal(branch, side)
+    }
+
+    invariant are_all_needed(best, branch, side)
     invariant every earlier in plans[..done] {
-      any kept in best { is_as_good(kept.plan, earlier, branch, side) }
+      any kept in best { stands_in_for(kept.plan, earlier, branch, side) }
     }
 
     candidate = Candidate(plan, own, twigs)
     prove every other in best {
-      (if other.is_as_good_as(candidate) { is_as_good(other.plan, plan, branch, side) })
-        and (if candidate.is_as_good_as(other) { is_as_good(plan, other.plan, branch, side) })
+      other.is_as_good_as(candidate) == is_as_good(other.plan, plan, branch, side)
+        and candidate.is_as_good_as(other) == is_as_good(plan, other.plan, branch, side)
     } by {
       // Whichever of the two is dropped below, the one that stays is as good.
       candidates_compare_as_plans(other, candidate, branch, side)
       candidates_compare_as_plans(candidate, other, branch, side)
     }
 
-    if best.any(other => other.is_as_good_as(candidate)) { continue }
+    prove every kept in best, other: Plan {
+      if is_as_good(plan, kept.plan, branch, side)
+          and not stands_in_for(kept.plan, plan, branch, side)
+          and stands_in_for(kept.plan, other, branch, side) {
+        stands_in_for(plan, other, branch, side)
+      }
+    } by {
+      takes_over(plan, kept.plan, branch, side)
+    }
+
+    prove stands_in_for(plan, plan, branch, side)
+
+    if best.find_where(other => other.is_as_good_as(candidate)) is some(index) {
+      // One that's alike and saves a nest takes the other's place, and so its chance in a mix.
+      if candidate.is_as_good_as(best[index])
+          and saves_a_nest(plan, best[index].plan, branch, side) {
+        best[index] = candidate
+      }
+
+      continue
+    }
+
     best.retain(other => not candidate.is_as_good_as(other))
     best.push(candidate)
+  }
+
+  prove every index in 0..best.size { wastes_no_nest(best[index].plan, branch, side) } by {
+    needed_wastes_no_nest(best, index, branch, side)
   }
 
   best
