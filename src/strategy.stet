@@ -137,17 +137,11 @@ proof fn needed_wastes_no_nest(best: [Candidate], index: Int, branch: Branch, si
   }
 
   claim wastes_no_nest(best[index].plan, branch, side)
-
-  prove every other in 0..best.size, plan: Plan {
-    if is_as_good(best[other].plan, plan, branch, side)
-        and is_as_good(plan, best[index].plan, branch, side) {
-      is_as_good(best[other].plan, best[index].plan, branch, side)
-    }
-  }
 }
 
 // Leaves out each plan that another is as good as, so that none gives something up for nothing.
-// That leaves about twenty.
+// Of plans that are alike, the first stays unless a later one saves a nest. That leaves about
+// twenty.
 fn candidates(branch: Branch, side: Side) -> List<Candidate> {
   claim every candidate in result { candidate.plan.is_legal(branch, side) }
   claim every candidate in result { wastes_no_nest(candidate.plan, branch, side) }
@@ -183,6 +177,7 @@ fn candidates(branch: Branch, side: Side) -> List<Candidate> {
       candidates_compare_as_plans(candidate, other, branch, side)
     }
 
+    // If this plan displaces another, it stands in for all that the other did, and for itself.
     prove every kept in best, other: Plan {
       if is_as_good(plan, kept.plan, branch, side)
           and not stands_in_for(kept.plan, plan, branch, side)
