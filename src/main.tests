@@ -1,5 +1,6 @@
 // These tests run the real main on a simulated machine.
-import server/scenarios { becomes_true, run_command, start_command }
+import tasks
+import server/scenarios { HostProcess, becomes_true, run_command, start_command }
 import ./plan { Plan, legal_plans }
 import ./referee
 
@@ -413,6 +414,28 @@ test "the computer commits before any line is typed, and each line is answered" 
     expect becomes_true(1s, () => process.stdout().ends_with("or type help.\n"))
     process.type_text("quit\n")
     expect process.wait_for_exit(1s) == 0
+  })
+}
+
+fn prompt(night: Int) -> Text { "\nPress Enter for night {night}.\n" }
+
+// Types these lines, and returns all that's printed before the game needs another.
+fn press(process: HostProcess, lines: Str) -> Text {
+  start = process.stdout().size
+  process.type_text(lines)
+  _ = tasks.sleep(1s)
+  process.stdout()[start..]
+}
+
+test "at a terminal, the rules and the dawn each stay until Enter is pressed" with scenarios {
+  with_tool(() => {
+    process = start_command("--seed 1", has_terminal: true)
+    expect press(process, "") == answer("", "help") + prompt(1)
+    expect press(process, "\n") == answer("", "look")
+    expect press(process, "d2\n") == answer("", "d2")
+    (dawn, some(night)) = answer("d2\n", "go").cut_text("\n=== Night") else panic("no night")
+    expect press(process, "go\n") == dawn + prompt(2)
+    expect press(process, "\n") == "\n=== Night{night}"
   })
 }
 
