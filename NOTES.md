@@ -29,6 +29,8 @@
 12. At every level, typing the help's example at the start of a night and then `go` plays that night.
 13. Before the last night, no hint, best reply or plan in the rival's mix gives up a nest for nothing,
     at any level. README.md says what that means.
+14. The wait before a night never swallows a line that I type, and the same seed and moves give the
+    same game with or without it.
 
 ## Other rules
 - Each night brings four empty twigs of different widths from 4 to 8. They hold 3 to 6 brood on the
@@ -46,6 +48,9 @@
   they don't fit by themselves.
 - A line of orders is carried out whole or not at all. Case, spaces, commas and plus signs don't
   matter, and a blank line shows the draft.
+- The wait before a night is a blank line and then `Press Enter for night 2.`, with that night's
+  number. A line of spaces counts as Enter. `look` and `help` never cause a wait, but they end one like
+  any other line, so `look` then shows the night twice.
 - A soldier that I lack is never waiting, and a line that names it is refused just as for soldier 7.
 - A level that isn't 1 to 6 is refused like a bad seed, with exit code 2.
 - A line under each night's heading gives the level and both colonies' soldiers.

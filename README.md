@@ -33,6 +33,10 @@ refused if a home has no room for those waiting, as after `a5`, which leaves non
 `hint` drafts a strong plan for you, and `mix` shows the plans that the rival drew from last night.
 There are also `clear`, `look`, `help` and `quit`.
 
+When input and output are both a terminal, the game waits before each night, so that you can read the
+rules or the dawn. Press Enter to see the night. Any other line shows it too, and is then handled as
+usual, except that `quit` or the end of the input leaves without showing it.
+
 ## Levels
 `--level N` picks which soldiers each colony has for the whole game. Doors, nests and scoring are the
 same at every level, and a seed gives the same twigs. The rival never goes easy: it plays as well as
@@ -122,6 +126,8 @@ keeps all the nests that it keeps, and another too. A nest that splits at dawn i
   verdicts, each level's soldiers and fits, and the level that's suggested are tested too. So are the
   line that lists who stays home, and which homes a refused `go` names. Each example of orders that
   the game prints is typed and played, on every night of a game at each level.
+- **The wait.** In games of random lines at every level, a terminal prints just what a pipe does, but
+  stops before each night. No line is lost, even if it's typed ahead.
 - **That the computer plays well.** On sample first nights, and on later ones with nests, a perfect
   reply gains less than one brood a night more than it would against a perfect mix. That isn't a
   guarantee: in a separate measurement of 8,000 nights, the average was 0.43 and the worst was 1.21.

@@ -45,24 +45,40 @@ fn play_night(edit game: Game) -> Report? {
   }
 
   Console.print(view.dawn(report))
-  if not game.is_over { show_dusk(game) }
   report
+}
+
+// At a terminal, the night would scroll the rules or the dawn away, so it waits for the next line.
+// Returns true if it's waiting.
+fn begin_night(game: Game) -> Bool {
+  waits = Terminal.is_terminal(:input) and Terminal.is_terminal(:output)
+  if waits { Console.print(view.wait_for(game.night)) } else { show_dusk(game) }
+  waits
 }
 
 // Returns at the end of the game, or when the player quits or the input ends.
 fn play(edit game: Game, seed: u64) {
   var input = io.stdin(), hint_rng = random.new(seed)
-  var last_night: Report? = none
+  var last_night: Report? = none, is_waiting = begin_night(game)
   while not game.is_over {
     bytes = input.read_line() else return
     line = bytes.utf8_lossy().trim().lower_ascii()
+    if is_waiting and Command.from_name(line) != :quit {
+      is_waiting = false
+      show_dusk(game)
+      if line.is_empty() { continue }
+    }
+
     command = Command.from_name(line) else {
       give_orders(edit game, line)
       continue
     }
 
     match command {
-      :go => if play_night(edit game) is some(report) { last_night = report }
+      :go => if play_night(edit game) is some(report) {
+        last_night = report
+        if not game.is_over { is_waiting = begin_night(game) }
+      }
       :hint => {
         game.take_hint(edit hint_rng)
         show_draft(game)
@@ -84,7 +100,6 @@ fn main() -> u8 {
   seed = options.seed else u64(Random.below(1_000_000_000))
   var game = Game.new(seed, options.level)
   Console.print(view.help)
-  show_dusk(game)
   play(edit game, seed) catch e { return io.report(2, "doorways: {e}") }
 
   Console.print(

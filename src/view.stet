@@ -69,6 +69,8 @@ fn row_start(title: Str, index: Int, letter: Letter, door: Door) -> Text {
   (if index == 0 { title } else { "" }).pad_end(9) + label(letter, door)
 }
 
+pub fn wait_for(night: Night) -> Text { "\nPress Enter for night {night}." }
+
 pub fn dusk(night: Night, branch: Branch, score: Score) -> Text {
   var lines: List<Text> = [
     heading("Night {night} of {night_count} === Brood saved: {score_text(score)}"),
