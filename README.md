@@ -127,7 +127,8 @@ keeps all the nests that it keeps, and another too. A nest that splits at dawn i
   line that lists who stays home, and which homes a refused `go` names. Each example of orders that
   the game prints is typed and played, on every night of a game at each level.
 - **The wait.** In games of random lines at every level, a terminal prints just what a pipe does, but
-  stops before each night. No line is lost, even if it's typed ahead.
+  stops before each night. No line is lost, even if it's typed ahead. test/terminal.py tries it at a
+  real terminal.
 - **That the computer plays well.** On sample first nights, and on later ones with nests, a perfect
   reply gains less than one brood a night more than it would against a perfect mix. That isn't a
   guarantee: in a separate measurement of 8,000 nights, the average was 0.43 and the worst was 1.21.
