@@ -1,11 +1,7 @@
 # Notes
 
 ## Open questions
-1. What should `go` do when a waiting soldier has no room at its usual home? After `a5`, soldiers 1
-   and 4 can't join A, and after `c12`, soldier 3 would be a third head at C. The ticket says that
-   the night is played, but that would break rule 1, 4 or 9, or the limit of two heads to a door. So
-   for now that `go` is refused, and names each such home and those waiting for it. The other choice
-   is to find them another doorway, which might fill a door that I didn't mean to.
+None.
 
 ## Rules that must always hold
 1. Each night, every soldier that a colony has at this level is at exactly one doorway. One that it
@@ -63,7 +59,6 @@
 - Equal totals after the last night are a draw.
 - A win suggests the next level up, and a loss the next down, if there is one. A draw or quitting
   suggests nothing. The line on playing again adds the level, unless it's 5.
-- The computer plays for tonight's margin alone, and ignores the score, even on the last night.
 - A plan that saves a nest has the chance of the one that it stands in for, so it changes no other
   plan, chance or figure. Nests are kept in this way on the last night too, where either would do.
 - For variety, the computer and `hint` include plans that are nearly the best. So a perfect reply

@@ -39,8 +39,9 @@ usual, except that `quit` or the end of the input leaves without showing it.
 
 ## Levels
 `--level N` picks which soldiers each colony has for the whole game. Doors, nests and scoring are the
-same at every level, and a seed gives the same twigs. The rival never goes easy: it plays as well as
-it can with the soldiers that it has. A win suggests the next level up, and a loss the next down.
+same at every level, and a seed gives the same twigs. The rival never goes easy: with the soldiers
+that it has, it plays as well as it can for each night's lead. It ignores the score, even on the last
+night. A win suggests the next level up, and a loss the next down.
 
 | Level | Your soldiers | The rival's |
 |-|-|-|
