@@ -45,8 +45,8 @@ None.
 - A line of orders is carried out whole or not at all. Case, spaces, commas and plus signs don't
   matter, and a blank line shows the draft.
 - The wait before a night is a blank line and then `Press Enter for night 2.`, with that night's
-  number. A line of spaces counts as Enter. `look` and `help` never cause a wait, but they end one like
-  any other line, so `look` then shows the night twice.
+  number. A line of spaces counts as Enter. `look` and `help` never cause a wait, but they end one
+  like any other line, so `look` then shows the night twice.
 - A soldier that I lack is never waiting, and a line that names it is refused just as for soldier 7.
 - A level that isn't 1 to 6 is refused like a bad seed, with exit code 2.
 - A line under each night's heading gives the level and both colonies' soldiers.
@@ -62,7 +62,8 @@ None.
 - A plan that saves a nest has the chance of the one that it stands in for, so it changes no other
   plan, chance or figure. Nests are kept in this way on the last night too, where either would do.
 - For variety, the computer and `hint` include plans that are nearly the best. So a perfect reply
-  gains about 0.4 brood a night on it, and now and then its plan is worse than another whatever I play.
+  gains about 0.4 brood a night on it, and now and then its plan is worse than another whatever I
+  play.
 - A seed, a level and the same moves give the same game. The seed is printed only at the end, but the
   computer's plan isn't safe from a player who replays a seed, or searches for it.
 - `quit` or the end of the input leaves the game with exit code 0. Nothing is saved.

@@ -125,8 +125,8 @@ keeps all the nests that it keeps, and another too. A nest that splits at dawn i
   nests, the score and the winner. Other tests check that `mix` shows only a night that's over, and
   that quitting reveals no plan. The coach's averaging and rounding, its choice between its two
   verdicts, each level's soldiers and fits, and the level that's suggested are tested too. So are the
-  line that lists who stays home, and which homes a refused `go` names. Each example of orders that
-  the game prints is typed and played, on every night of a game at each level.
+  line that lists who stays home, and which homes a refused `go` names. The examples of orders in the
+  help, and in the answer to a line that isn't understood, are played on every night at each level.
 - **The wait.** In games of random lines at every level, a terminal prints just what a pipe does, but
   stops before each night. No line is lost, even if it's typed ahead. test/terminal.py tries it at a
   real terminal.
@@ -136,8 +136,8 @@ keeps all the nests that it keeps, and another too. A nest that splits at dawn i
   Those figures are for level 5. In a sample game at each other level, the test allows up to 1.21, and
   in 500 nights of each, the averages were 0.37 to 0.44. At level 5, the computer has to beat a greedy
   player in 800 of 1,000 games, and wins 847 (test/greedy.py, which needs Python 3.9 or later).
-- **That it wastes nothing else.** On sample nights at every level, no plan in its mix or a hint's, and no
-  best reply, could hold more brood, or fit a twig better, at no cost elsewhere.
+- **That it wastes nothing else.** On sample nights at every level, no plan in its mix or a hint's,
+  and no best reply, could hold more brood, or fit a twig better, at no cost elsewhere.
 - **That it mixes.** Sample nights at every level have a range of plans. On each night at level 5, its
   likeliest plan is played about as often as its share says, and the same twigs bring different
   plans under different seeds.
