@@ -6,9 +6,9 @@ import ./referee
 
 fn with_tool(scene: fn()) { scenarios.run(main, autostart: false, scene) }
 
-// Plays these lines with a fixed seed, and returns what was printed.
-fn transcript(input: Str) -> Text {
-  finished = run_command("--seed 1", input: input)
+// Plays these lines through a pipe, checks that the game ended well, and returns what it printed.
+fn output_of(input: Str, args: Str = "--seed 1") -> Text {
+  finished = run_command(args, input: input)
   expect finished.exit_code == 0 and finished.stderr == ""
   finished.stdout
 }
@@ -40,11 +40,7 @@ const nest_at_level_6: [u8] = embed "golden/nest_at_level_6.txt"
 const nest_in_mix: [u8] = embed "golden/nest_in_mix.txt"
 
 fn expect_output(args: Str, input: Str, expected: [u8]) {
-  with_tool(() => {
-    finished = run_command(args, input: input)
-    expect finished.exit_code == 0 and finished.stderr == ""
-    expect finished.stdout == expected.utf8_lossy()
-  })
+  with_tool(() => { expect output_of(input, args) == expected.utf8_lossy() })
 }
 
 test "a first night at level 1, word for word" with scenarios {
@@ -126,7 +122,7 @@ test "a plan in the mix that keeps a nest, with the same chance, word for word" 
 
 test "the rival plays the plan that keeps a nest" with scenarios {
   with_tool(() => {
-    text = run_command("--seed 1071", input: night_by_hint.repeat(4)).stdout
+    text = output_of(night_by_hint.repeat(4), "--seed 1071")
     expect lines_starting(text, "Rival played")[3].starts_with("Rival played N25 S16 Y34. ")
   })
 }
@@ -134,19 +130,19 @@ test "the rival plays the plan that keeps a nest" with scenarios {
 test "the best reply can be typed as it's written, and then no plan does better" with scenarios {
   args = "--seed 4 --level {each(1..=6)}"
   with_tool(() => {
-    poor = run_command(args, input: "a14 b25 c3\nc6\ngo\n").stdout
+    poor = output_of("a14 b25 c3\nc6\ngo\n", args)
     (reply, some(figure)) = lines_starting(poor, "The best reply was ")[0]
         .trim_prefix("The best reply was ")
         .cut_text(", at ")
       else panic("no figure")
-    expect run_command(args, input: "{reply}\ngo\n").stdout
+    expect output_of("{reply}\ngo\n", args)
       .contains("average lead was {figure}\nNo plan would have done better.\n")
   })
 }
 
 // Reads the orders that the game offers as examples, in its help and for a line that it can't read.
 fn example_orders(args: Str) -> Set<Text> {
-  text = run_command(args, input: "what\n").stdout
+  text = output_of("what\n", args)
   in_help = text.lines().filter(line => line.contains("  send soldier"))
   [refusal] = lines_starting(text, "Type a door's letter") else panic("no refusal")
   in_refusal = refusal.cut_text("as in ").1 else panic("no example")
@@ -163,7 +159,7 @@ test "every example of orders, and then go, plays any night at any level" with s
   args = "--seed {level} --level {level}"
   with_tool(() => {
     for example in example_orders(args) {
-      text = run_command(args, input: "{example}\ngo\n".repeat(5)).stdout
+      text = output_of("{example}\ngo\n".repeat(5), args)
       played = lines_starting(text, "You played")
       expect played.size == 5 and played.all(line => line.contains(example.upper_ascii()))
     }
@@ -172,14 +168,14 @@ test "every example of orders, and then go, plays any night at any level" with s
 
 test "the coach says nothing until a night has been played" with scenarios {
   with_tool(() => {
-    text = transcript("go\nhint\nlook\nmix\nhelp\n\nquit\n")
+    text = output_of("go\nhint\nlook\nmix\nhelp\n\nquit\n")
     expect not ["average lead", "best reply", "done better"].any(words => text.contains(words))
   })
 }
 
 test "a whole game has five dawns and a winner" with scenarios {
   with_tool(() => {
-    text = transcript(night_at_home.repeat(6))
+    text = output_of(night_at_home.repeat(6))
     expect lines_starting(text, "You played")
       == List.filled(5, "You played A14 B25 C36. Nests taken: none. Brood saved: 14.")
     expect lines_starting(text, "Rival played").size == 5
@@ -191,15 +187,15 @@ test "a whole game has five dawns and a winner" with scenarios {
 test "a referee agrees with every night that's printed" with scenarios {
   seed = each(0..8)
   with_tool(() => {
-    input = if seed == 0 { night_at_home } else { "hint\ngo\n" }
-    referee.check_game(run_command("--seed {seed}", input: input.repeat(5)).stdout)
+    input = if seed == 0 { night_at_home } else { night_by_hint }
+    referee.check_game(output_of(input.repeat(5), "--seed {seed}"))
   })
 }
 
 test "the referee agrees at the other levels too" with scenarios {
   level = each(1, 2, 3, 4, 6)
   with_tool(() => {
-    text = run_command("--seed {level} --level {level}", input: "hint\ngo\n".repeat(5)).stdout
+    text = output_of(night_by_hint.repeat(5), "--seed {level} --level {level}")
     referee.check_game(text, level)
     expect text.ends_with("start with --seed {level} --level {level}.\n")
   })
@@ -230,7 +226,7 @@ test "any legal plan can be typed over any draft, and is the one that's played" 
   }
 
   with_tool(() => {
-    text = run_command("--seed {seed}", input: input).stdout
+    text = output_of(input, "--seed {seed}")
     referee.check_game(text)
     expect lines_starting(text, "You played").map(line => plan_in(line)) == plans
   })
@@ -242,7 +238,7 @@ test "go does what typing the whole plan would, or is refused if that would be" 
   var game = Game.new(u64(level), level), rng = random.new(level)
   var short_input = "", whole_input = "", expected = List<Text>(), refusal_count = 0
   while not game.is_over {
-    // This keeps a random part of a legal plan, and writes out the rest by the ticket's table.
+    // This keeps a random part of a legal plan, and writes out the usual homes of the rest.
     plan = rng.choice(legal_plans(game.branch, :player)) else panic("there are many plans")
     var sent = "", staying: List<Text> = ["", "", ""]
     for index, post in plan.posts {
@@ -273,8 +269,8 @@ test "go does what typing the whole plan would, or is refused if that would be" 
 
   with_tool(() => {
     args = "--seed {level} --level {level}"
-    short = run_command(args, input: short_input).stdout
-    whole = run_command(args, input: whole_input).stdout
+    short = output_of(short_input, args)
+    whole = output_of(whole_input, args)
     referee.check_game(whole, level)
     expect without_drafts(short) == without_drafts(whole)
     expect lines_starting(short, "Staying home") == expected
@@ -300,18 +296,18 @@ fn plan_in(line: Str) -> Plan {
 
 test "refused lines and second thoughts don't change the night" with scenarios {
   with_tool(() => {
-    fumbled = transcript("d1\nCLEAR\n\nwhat\nb25 a3\r\ngo\nc3 a6\nlook\nhelp\n A14 c36\n Go \n")
+    fumbled = output_of("d1\nCLEAR\n\nwhat\nb25 a3\r\ngo\nc3 a6\nlook\nhelp\n A14 c36\n Go \n")
     expect fumbled.contains(
       "no room for 1+4 at A. Move someone first.\n6 is too wide for door A.\n"
     )
-    expect fumbled.cut_text("=== Dawn").1 == transcript(night_at_home).cut_text("=== Dawn").1
+    expect fumbled.cut_text("=== Dawn").1 == output_of(night_at_home).cut_text("=== Dawn").1
   })
 }
 
 // Returns what the last of these lines is answered with.
 fn answer(earlier: Str, line: Str) -> Text {
-  start = transcript(earlier).cut_text("You leave the branch.").0.size
-  transcript("{earlier}{line}\n")[start..].cut_text("You leave the branch.").0
+  start = output_of(earlier).cut_text("You leave the branch.").0.size
+  output_of("{earlier}{line}\n")[start..].cut_text("You leave the branch.").0
 }
 
 test "look, help and a blank line show things again, and clear empties the draft" with scenarios {
@@ -320,7 +316,7 @@ test "look, help and a blank line show things again, and clear empties the draft
     expect draft == "  A home  (55555)      filled, for 3 brood\nWaiting for orders: 1 2 3 4 6\n"
     expect answer("a5\n", "") == draft and answer("a5\n", "look").ends_with(draft)
     expect answer("a5\n", "clear") == "Waiting for orders: 1 2 3 4 5 6\n"
-    expect transcript("").starts_with(answer("", "help") + answer("", "look"))
+    expect output_of("").starts_with(answer("", "help") + answer("", "look"))
   })
 }
 
@@ -358,25 +354,25 @@ test "a go that's refused says why, and changes nothing" with scenarios {
 
 test "a line that names a door twice is carried out whole or not at all" with scenarios {
   with_tool(() => {
-    expect run_command("--seed 3", input: "g3 g4\n\n").stdout
+    expect output_of("g3 g4\n\n", "--seed 3")
       .contains("\n3+4 is too wide for door G.\nWaiting for orders: 1 2 3 4 5 6\n")
-    expect run_command("--seed 3", input: "g1\ng2 g4\n").stdout
+    expect output_of("g1\ng2 g4\n", "--seed 3")
       .contains("G twig  (224444)     filled, for 5 brood\nWaiting for orders: 1 3 5 6\n")
   })
 }
 
 test "hints can be played, and don't change the rival's plan" with scenarios {
   with_tool(() => {
-    expect transcript("hint\ngo\n".repeat(5)).contains("The last night is over")
-    expect lines_starting(transcript("hint\nhint\n{night_at_home}"), "Rival played")
-      == lines_starting(transcript(night_at_home), "Rival played")
+    expect output_of(night_by_hint.repeat(5)).contains("The last night is over")
+    expect lines_starting(output_of("hint\nhint\n{night_at_home}"), "Rival played")
+      == lines_starting(output_of(night_at_home), "Rival played")
   })
 }
 
 test "mix shows only a night that's over" with scenarios {
   with_tool(() => {
-    expect transcript("mix\n").contains("stays secret until dawn")
-    expect lines_starting(transcript("mix\n{night_at_home}go\nmix\n"), "On night")
+    expect output_of("mix\n").contains("stays secret until dawn")
+    expect lines_starting(output_of("mix\n{night_at_home}go\nmix\n"), "On night")
       == ["On night 1, the rival drew from these plans:"]
   })
 }
@@ -385,7 +381,7 @@ test "mix shows the latest night, and marks the plan that the rival played" with
   with_tool(() => {
     nights = night_at_home.repeat(3)
     played =
-      lines_starting(transcript(nights), "Rival played")[2].trim_prefix("Rival played ").cut('.').0
+      lines_starting(output_of(nights), "Rival played")[2].trim_prefix("Rival played ").cut('.').0
     shown = answer(nights, "mix")
     expect shown.starts_with("On night 3, ") and shown.contains("%  {played}  <- played\n")
   })
@@ -393,15 +389,15 @@ test "mix shows the latest night, and marks the plan that the rival played" with
 
 test "asking for another hint can give another plan" with scenarios {
   with_tool(() => {
-    drafts = transcript("hint\n".repeat(20)).split_text("Everyone has a doorway.").list()
+    drafts = output_of("hint\n".repeat(20)).split_text("Everyone has a doorway.").list()
     expect Set.of(drafts[1..20].map(draft => "{draft}")).size >= 2
   })
 }
 
 test "quit and the end of the input both leave the game, and reveal no plan" with scenarios {
   with_tool(() => {
-    text = transcript("quit\n{night_at_home}")
-    expect text == transcript("")
+    text = output_of("quit\n{night_at_home}")
+    expect text == output_of("")
     expect text.contains("You leave the branch.") and not text.contains("Rival played")
   })
 }
@@ -493,7 +489,7 @@ test "quit or the end of the input at a wait leaves without showing the night" w
     expect press(process, earlier).ends_with(prompt(night))
     if ends_input { process.close_input() } else { process.type_text(" Quit\n") }
     expect process.wait_for_exit(1s) == 0
-    ending = transcript(earlier).cut_text("You leave").1 else panic("no ending")
+    ending = output_of(earlier).cut_text("You leave").1 else panic("no ending")
     expect process.stdout().ends_with("{prompt(night)}You leave{ending}")
   })
 }
@@ -502,15 +498,15 @@ test "there's no wait unless input and output are both a terminal" with scenario
   with_tool(() => {
     input = "\n{night_at_home}\nquit\n"
     from_pipe = start_command("--seed 1", piped_input: input.bytes, has_terminal: true)
-    expect from_pipe.wait_for_exit(1s) == 0 and from_pipe.stdout() == transcript(input)
+    expect from_pipe.wait_for_exit(1s) == 0 and from_pipe.stdout() == output_of(input)
     to_pipe = start_command("--seed 1", has_piped_output: true, has_terminal: true)
-    expect press(to_pipe, input) == transcript(input) and to_pipe.terminal_output() == ""
+    expect press(to_pipe, input) == output_of(input) and to_pipe.terminal_output() == ""
   })
 }
 
 test "seed 3 plays the README's example" with scenarios {
   with_tool(() => {
-    expect run_command("--seed 3", input: "d14 f26 g5 a3\ngo\n").stdout.contains("""
+    expect output_of("d14 f26 g5 a3\ngo\n", "--seed 3").contains("""
       Empty    D twig  (14444)      (14444)        deadlock: nobody took it
                E twig   -            -             nobody took it
                F twig  (22666666)    -             You took it: +4
@@ -523,25 +519,23 @@ test "seed 3 plays the README's example" with scenarios {
 test "each game has a new seed, which is printed only at the end" with scenarios {
   with_tool(() => {
     input = "help\nlook\nhint\nmix\ngo\nmix\n"
-    (played, some(ending)) =
-      run_command("", input: input).stdout.cut_text("--seed ") else panic("no seed")
+    (played, some(ending)) = output_of(input, "").cut_text("--seed ") else panic("no seed")
     seed = ending.trim_suffix(".\n")
     expect not played.contains(seed)
-    expect run_command("--seed {seed}", input: input).stdout.starts_with(played)
-    expect not run_command("", input: input).stdout.starts_with(played)
+    expect output_of(input, "--seed {seed}").starts_with(played)
+    expect not output_of(input, "").starts_with(played)
   })
 }
 
 test "quitting while behind suggests no other level" with scenarios {
   with_tool(() => {
-    expect not transcript("{night_at_home}quit\n").contains("game, try")
+    expect not output_of("{night_at_home}quit\n").contains("game, try")
   })
 }
 
 test "soldier 7 is refused with the soldiers that the level gives me" with scenarios {
   with_tool(() => {
-    expect run_command("--level 6", input: "a7\n").stdout
-      .contains("\nThere's no soldier 7. Yours are 1 to 5.\n")
+    expect output_of("a7\n", "--level 6").contains("\nThere's no soldier 7. Yours are 1 to 5.\n")
   })
 }
 
@@ -550,7 +544,7 @@ test "a bad level is refused, and the option is listed" with scenarios {
   with_tool(() => {
     refused = run_command(args)
     expect refused.exit_code == 2 and refused.stdout == "" and refused.stderr.contains("level")
-    expect run_command("--help").stdout.contains("--level N")
+    expect output_of("", "--help").contains("--level N")
   })
 }
 
