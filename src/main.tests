@@ -20,104 +20,47 @@ fn lines_starting(text: Str, start: Str) -> List<Text> {
 const night_at_home = "a14 b25 c36\ngo\n"
 const night_by_hint = "hint\ngo\n"
 
-const level_1: [u8] = embed "golden/level_1.txt"
-const level_2: [u8] = embed "golden/level_2.txt"
-const level_6: [u8] = embed "golden/level_6.txt"
-const one_night: [u8] = embed "golden/one_night.txt"
-const win: [u8] = embed "golden/win.txt"
-const loss: [u8] = embed "golden/loss.txt"
-const one_twig: [u8] = embed "golden/one_twig.txt"
-const one_spare: [u8] = embed "golden/one_spare.txt"
-const go_too_soon: [u8] = embed "golden/go_too_soon.txt"
-const displaced: [u8] = embed "golden/displaced.txt"
-const level_6_at_home: [u8] = embed "golden/level_6_at_home.txt"
-const few_orders: [u8] = embed "golden/few_orders.txt"
-const help_example: [u8] = embed "golden/help_example.txt"
-const no_room_at_level_6: [u8] = embed "golden/no_room_at_level_6.txt"
-const nest_in_reply: [u8] = embed "golden/nest_in_reply.txt"
-const nest_in_hint: [u8] = embed "golden/nest_in_hint.txt"
-const nest_at_level_6: [u8] = embed "golden/nest_at_level_6.txt"
-const nest_in_mix: [u8] = embed "golden/nest_in_mix.txt"
+// Each file is one game, so to add a game, add a file. Above a line of three dashes, it says what
+// it shows after #, its options after $, and each line that's typed after >. Below is all that the
+// game prints, with [help] in place of the help.
+const transcripts = embed "golden/"
 
-fn expect_output(args: Str, input: Str, expected: [u8]) {
-  with_tool(() => { expect output_of(input, args) == expected.utf8_lossy() })
-}
+const help = """
+  HEADS IN THE DOORWAYS
 
-test "a first night at level 1, word for word" with scenarios {
-  expect_output("--seed 3 --level 1", "quit\n", level_1)
-}
+  Your turtle ant soldiers plug nest holes with their heads. They are named for
+  their widths, from 1 to 6, and so are a rival colony's. Each night you both
+  send soldiers, in secret, to doors of your own or to empty twigs.
+  Whoever saves more brood in five nights wins. If you're new, try --level 1.
 
-test "a first night at level 2, word for word" with scenarios {
-  expect_output("--seed 8 --level 2", "", level_2)
-}
+  - A door holds only if one head, or a pair, fills its width exactly. Then its
+    brood is saved. Any gap lets the raiders in.
+  - Fill an empty twig to take it as a nest, and save its brood too. If you both
+    fill it, a pair beats a lone head, and between pairs the widest head wins.
+    Equal fits are a deadlock, and nobody gets it.
+  - A nest wears 1 wider each day, and splits after a night at 9. One that's
+    raided is lost, but your three homes are always yours.
 
-test "orders at level 6, word for word" with scenarios {
-  expect_output("--level 6 --seed 3", "a3 b6\nd14 f35\ngo\nb2\nquit\n", level_6)
-}
+    a14 b25  send soldiers 1 and 4 to door A, and soldiers 2 and 5 to door B
+    go       play the night; soldiers left waiting stay home (A14 B25 C36)
+    hint     draft a strong plan, to play or to change
+    clear    call all your soldiers back
+    look     show the branch again
+    mix      show the plans that the rival drew from last night
+    help     show this again
+    quit     leave the game
+  """
 
-test "a night with the coach's best reply, word for word" with scenarios {
-  expect_output("--seed 3", "d14 f26 g5 a3\ngo\n", one_night)
-}
-
-test "a game that's won with the best replies, word for word" with scenarios {
-  plans = ["c45 d26 e13", "c45 h13 j26", "c45 l13 o26", "c36 p25 s14", "a5 s6 u24 v13"]
-  expect_output("--seed 1 --level 5", plans.map(plan => "{plan}\ngo\n").join(""), win)
-}
-
-test "a game that's lost by staying home, word for word" with scenarios {
-  expect_output("--seed 10", night_at_home.repeat(5), loss)
-}
-
-test "one twig, with the rest staying home, word for word" with scenarios {
-  expect_output("--seed 3", "d14\ngo\n", one_twig)
-}
-
-test "a spare soldier that stays home, word for word" with scenarios {
-  expect_output("--seed 3", "d14 f26 g5\ngo\nquit\n", one_spare)
-}
-
-test "go before any soldier is sent, word for word" with scenarios {
-  expect_output("--seed 3", "go\nd14 z3\ngo\nd14\nclear\ngo\na1\ngo\ngo\nquit\n", go_too_soon)
-}
-
-test "soldiers that lost their place staying home, word for word" with scenarios {
-  expect_output("--seed 3", "d14\nd23\nc5 f6\ngo\n", displaced)
-}
-
-test "staying home at level 6, word for word" with scenarios {
-  expect_output("--seed 3 --level 6", "d14\ngo\n", level_6_at_home)
-}
-
-test "a whole game with few orders, word for word" with scenarios {
-  expect_output(
-    "--seed 3 --level 1",
-    "d14\ngo\nb25\ngo\na23 b16 c45\ngo\nc3\ngo\na14 b5\ngo\n",
-    few_orders,
-  )
-}
-
-test "the help's example and then go, word for word" with scenarios {
-  expect_output("--seed 3", "what\na14 b25\ngo\nhelp\n", help_example)
-}
-
-test "a refused go and then the help's example at level 6, word for word" with scenarios {
-  expect_output("--seed 3 --level 6", "a5 b34\ngo\na14 b25\ngo\n", no_room_at_level_6)
-}
-
-test "a best reply that keeps a nest, word for word" with scenarios {
-  expect_output("--seed 7", night_by_hint.repeat(2), nest_in_reply)
-}
-
-test "a hint that keeps a nest, word for word" with scenarios {
-  expect_output("--seed 334", night_by_hint.repeat(2) + "quit\n", nest_in_hint)
-}
-
-test "a hint that keeps a nest at level 6, word for word" with scenarios {
-  expect_output("--seed 599 --level 6", night_by_hint.repeat(2), nest_at_level_6)
-}
-
-test "a plan in the mix that keeps a nest, with the same chance, word for word" with scenarios {
-  expect_output("--seed 1510", night_by_hint.repeat(4) + "mix\n", nest_in_mix)
+test "each transcript is played word for word" with scenarios {
+  name = each(transcripts.map(file => file.0))
+  (_, bytes) = transcripts.first_where(file => file.0 == name) else panic("it's in the list")
+  text = bytes.utf8_lossy()
+  (header, some(expected)) = text.cut_text("\n---\n") else panic("no dashes")
+  [options] = lines_starting(header, "$ ") else panic("no options")
+  input = lines_starting(header, ">").map(line => "{line[1..].trim_prefix(" ")}\n").join("")
+  with_tool(() => {
+    expect output_of(input, options[2..]) == expected.replace("[help]", help)
+  })
 }
 
 test "the rival plays the plan that keeps a nest" with scenarios {

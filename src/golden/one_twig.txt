@@ -1,26 +1,9 @@
-HEADS IN THE DOORWAYS
-
-Your turtle ant soldiers plug nest holes with their heads. They are named for
-their widths, from 1 to 6, and so are a rival colony's. Each night you both
-send soldiers, in secret, to doors of your own or to empty twigs.
-Whoever saves more brood in five nights wins. If you're new, try --level 1.
-
-- A door holds only if one head, or a pair, fills its width exactly. Then its
-  brood is saved. Any gap lets the raiders in.
-- Fill an empty twig to take it as a nest, and save its brood too. If you both
-  fill it, a pair beats a lone head, and between pairs the widest head wins.
-  Equal fits are a deadlock, and nobody gets it.
-- A nest wears 1 wider each day, and splits after a night at 9. One that's
-  raided is lost, but your three homes are always yours.
-
-  a14 b25  send soldiers 1 and 4 to door A, and soldiers 2 and 5 to door B
-  go       play the night; soldiers left waiting stay home (A14 B25 C36)
-  hint     draft a strong plan, to play or to change
-  clear    call all your soldiers back
-  look     show the branch again
-  mix      show the plans that the rival drew from last night
-  help     show this again
-  quit     leave the game
+# One twig, with the rest staying home.
+$ --seed 3
+> d14
+> go
+---
+[help]
 
 === Night 1 of 5 === Brood saved: you 0, rival 0 =======================
 Level 5. Your soldiers: 1 2 3 4 5 6. The rival's: 1 2 3 4 5 6.
