@@ -492,5 +492,8 @@ test "a bad level is refused, and the option is listed" with scenarios {
 }
 
 test "a bad seed is refused" with scenarios {
-  with_tool(() => { expect run_command("--seed twig").exit_code == 2 })
+  with_tool(() => {
+    refused = run_command("--seed twig")
+    expect refused.exit_code == 2 and refused.stdout == "" and refused.stderr.contains("seed")
+  })
 }
