@@ -127,20 +127,15 @@ test "a whole game has five dawns and a winner" with scenarios {
   })
 }
 
-test "a referee agrees with every night that's printed" with scenarios {
-  seed = each(0..8)
+test "a referee agrees with every night that's printed, at every level" with scenarios {
+  level = each(1..=6)
+  seed = if level == even_level { each(0..8) } else { level }
+  options = if level == even_level { "--seed {seed}" } else { "--seed {seed} --level {level}" }
+  night = if seed == 0 { night_at_home } else { night_by_hint }
   with_tool(() => {
-    input = if seed == 0 { night_at_home } else { night_by_hint }
-    referee.check_game(output_of(input.repeat(5), "--seed {seed}"))
-  })
-}
-
-test "the referee agrees at the other levels too" with scenarios {
-  level = each(1, 2, 3, 4, 6)
-  with_tool(() => {
-    text = output_of(night_by_hint.repeat(5), "--seed {level} --level {level}")
+    text = output_of(night.repeat(5), options)
     referee.check_game(text, level)
-    expect text.ends_with("start with --seed {level} --level {level}.\n")
+    expect text.ends_with("start with {options}.\n")
   })
 }
 

@@ -1,18 +1,12 @@
 import ./dawn { Dawn }
 import ./helpers { branch_with, plan_of }
-import ./level { Level }
-import ./yardstick { alike_plans, brood_given_away, wasteful_plans, wastes_a_nest }
+import ./level { Level, even_level }
+import ./yardstick { alike_plans, brood_given_away, lead, wasteful_plans, wastes_a_nest }
 
 fn first_night(seed: Int) -> Branch {
   var made = Branch {}, rng = random.new(seed)
   made.add_twigs(1, edit rng)
   made
-}
-
-// This asks the game's own rules, and not the computer's shortcut, how far the rival leads.
-fn rival_lead(branch: Branch, player: Plan, rival: Plan) -> Int {
-  night = Dawn { branch, player, rival }
-  night.brood_saved(:rival) - night.brood_saved(:player)
 }
 
 fn uneven(level: Level) -> Branch {
@@ -34,7 +28,7 @@ test "the computer scores each pair of plans as the dawn does" {
   for rival in candidates(night, :rival) {
     for player in players {
       expect margin(rival, player, night.kept_by(none))
-        == rival_lead(night, player.plan, rival.plan)
+        == lead(night, :rival, rival.plan, player.plan)
     }
   }
 }
@@ -45,7 +39,7 @@ test "no legal plan gains a whole brood a night against the mix, from an even st
   var rng = random.new(seed)
   mix = build_mix(start, :rival, edit rng)
   for reply in legal_plans(start, :player) {
-    expect mix.sum(choice => choice.tickets * rival_lead(start, reply, choice.plan))
+    expect mix.sum(choice => choice.tickets * lead(start, :rival, choice.plan, reply))
       > -total_tickets(mix)
   }
 }
@@ -74,7 +68,7 @@ test "the yardstick sees a spare soldier, a weaker fit and a home that could hav
 }
 
 // Any night's twigs, with up to three nests for each colony.
-fn any_night(edit rng: random.Rng) -> Branch {
+fn any_night(level: Level, edit rng: random.Rng) -> Branch {
   var nests = List<Door>()
   for keeper in Side.all {
     for _ in 0..rng.below(4) {
@@ -84,24 +78,15 @@ fn any_night(edit rng: random.Rng) -> Branch {
 
   var twigs = Branch {}
   twigs.add_twigs(rng.between(1, 5), edit rng)
-  branch_with(nests + twigs.kept_by(none).map(((_, door)) => door))
+  branch_with(nests + twigs.kept_by(none).map(((_, door)) => door), level)
 }
 
-test "no plan in either colony's mix gives something up for nothing" {
+test "no plan in either colony's mix gives something up for nothing, at any level" {
   set_time_limit(120s)
-  seed = each(0..20)
+  level = each(1..=6)
   side = each(Side.all)
-  var rng = random.new(seed)
-  night = any_night(edit rng)
-  expect wasteful_plans(night, side, build_mix(night, side, edit rng)) == []
-}
-
-test "nor does one at the other levels" {
-  set_time_limit(120s)
-  level = each(1, 2, 3, 4, 6)
-  side = each(Side.all)
-  var rng = random.new(10 * level + each(0..3))
-  night = Branch { ..any_night(edit rng), level }
+  var rng = random.new(if level == even_level { each(0..20) } else { 10 * level + each(0..3) })
+  night = any_night(level, edit rng)
   expect wasteful_plans(night, side, build_mix(night, side, edit rng)) == []
 }
 
@@ -111,7 +96,7 @@ test "each sound plan is the first of those alike, unless that gives up a nest f
   level = each(1..=6)
   side = each(Side.all)
   var rng = random.new(100 * level + each(0..3))
-  night = Branch { ..any_night(edit rng), level }
+  night = any_night(level, edit rng)
   sound = sound_plans(night, side)
   groups = alike_plans(night, side).filter(alike => sound.any(plan => alike.has(plan)))
   expect groups.size == sound.size
@@ -130,7 +115,7 @@ test "first nights have a range of plans, and one is nearly certain only if noth
   mix = build_mix(start, :rival, edit rng)
   expect mix.size >= 2
   if mix[0].tickets * 10 >= total_tickets(mix) * 9 {
-    expect legal_plans(start, :player).all(reply => rival_lead(start, reply, mix[0].plan) >= 0)
+    expect legal_plans(start, :player).all(reply => lead(start, :rival, mix[0].plan, reply) >= 0)
   }
 }
 

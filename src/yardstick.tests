@@ -12,7 +12,8 @@ fn night_of(branch: Branch, side: Side, ours: Plan, theirs: Plan) -> Dawn {
   }
 }
 
-fn lead(branch: Branch, side: Side, ours: Plan, theirs: Plan) -> Int {
+// How much more brood the colony saves with `ours` than the other one does with `theirs`.
+pub fn lead(branch: Branch, side: Side, ours: Plan, theirs: Plan) -> Int {
   night = night_of(branch, side, ours, theirs)
   night.brood_saved(side) - night.brood_saved(side.other())
 }
