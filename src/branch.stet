@@ -1,4 +1,4 @@
-// The branch that the two colonies share: its doors, who keeps each one, and the level of play.
+// The branch that the two colonies share: its doors, who owns each one, and the level of play.
 import random
 import ./level { Level, even_level }
 
@@ -25,20 +25,20 @@ pub fn Side.other(self) -> Side {
   }
 }
 
-// A door with no keeper is an empty twig's.
-pub data Door { width: Width, brood: Brood, keeper: Side? = none }
+// A door with no owner is an empty twig's.
+pub data Door { width: Width, brood: Brood, owner: Side? = none }
 
 // A colony may stand at its own doors and at empty twigs.
-pub fn Door.is_open_to(self, side: Side) -> Bool { @keeper is none or @keeper == side }
+pub fn Door.is_open_to(self, side: Side) -> Bool { @owner is none or @owner == side }
 
 // The homes are 5, 7 and 9 wide, so that six soldiers can always fill them as 1+4, 2+5 and 3+6.
 pub table home_door(letter: Letter) -> Door? {
-  0    => Door { width: 5, brood: 3, keeper: :player }
-  1    => Door { width: 7, brood: 5, keeper: :player }
-  2    => Door { width: 9, brood: 6, keeper: :player }
-  23   => Door { width: 5, brood: 3, keeper: :rival }
-  24   => Door { width: 7, brood: 5, keeper: :rival }
-  25   => Door { width: 9, brood: 6, keeper: :rival }
+  0    => Door { width: 5, brood: 3, owner: :player }
+  1    => Door { width: 7, brood: 5, owner: :player }
+  2    => Door { width: 9, brood: 6, owner: :player }
+  23   => Door { width: 5, brood: 3, owner: :rival }
+  24   => Door { width: 7, brood: 5, owner: :rival }
+  25   => Door { width: 9, brood: 6, owner: :rival }
   else => none
 }
 
@@ -60,19 +60,19 @@ pub fn Branch.doors(self) -> List<(Letter, Door)> {
   doors
 }
 
-// The doors that have this keeper, among the letters before `end`.
-pub spec fn Branch.kept_before(self, keeper: Side?, end: Int) -> [(Letter, Door)] {
+// The doors that have this owner, among the letters before `end`.
+pub spec fn Branch.owned_before(self, owner: Side?, end: Int) -> [(Letter, Door)] {
   decreases end
-  claim every entry in result { @door(entry.0) == entry.1 and entry.1.keeper == keeper }
+  claim every entry in result { @door(entry.0) == entry.1 and entry.1.owner == owner }
   claim every letter: Letter {
-    if letter < end and @door(letter) is some(door) and door.keeper == keeper {
+    if letter < end and @door(letter) is some(door) and door.owner == owner {
       result.has((letter, door))
     }
   }
 
   if end <= 0 { return [] }
-  earlier = @kept_before(keeper, end - 1)
-  if end <= letter_count and @door(end - 1) is some(door) and door.keeper == keeper {
+  earlier = @owned_before(owner, end - 1)
+  if end <= letter_count and @door(end - 1) is some(door) and door.owner == owner {
     earlier + [(end - 1, door)]
   } else {
     earlier
@@ -80,15 +80,15 @@ pub spec fn Branch.kept_before(self, keeper: Side?, end: Int) -> [(Letter, Door)
 }
 
 // Lists a colony's doors, or with none, the empty twigs.
-pub fn Branch.kept_by(self, keeper: Side?) -> List<(Letter, Door)> {
-  claim result == @kept_before(keeper, letter_count)
+pub fn Branch.owned_by(self, owner: Side?) -> List<(Letter, Door)> {
+  claim result == @owned_before(owner, letter_count)
 
-  var kept = List<(Letter, Door)>()
+  var owned = List<(Letter, Door)>()
   for letter in 0..letter_count {
-    if @door(letter) is some(door) and door.keeper == keeper { kept.push((letter, door)) }
+    if @door(letter) is some(door) and door.owner == owner { owned.push((letter, door)) }
   }
 
-  kept
+  owned
 }
 
 // The night on which a twig with this letter arrives: D to G on the first, and T to W on the last.
@@ -103,7 +103,7 @@ spec fn is_fresh_twig(door: Door, night: Night) -> Bool {
     else => 5
   }
 
-  door.keeper is none and 4 <= door.width <= 8 and least <= door.brood <= least + 3
+  door.owner is none and 4 <= door.width <= 8 and least <= door.brood <= least + 3
 }
 
 // The night's four twigs are all there, and no two are the same width.

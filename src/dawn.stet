@@ -46,7 +46,7 @@ spec fn is_better_fit(ours: Plan, theirs: Plan, letter: Letter) -> Bool {
 // The rule for who holds or takes a door, as the help gives it. It's the same for both colonies.
 pub spec fn Dawn.wins(self, side: Side, letter: Letter, door: Door) -> Bool {
   if not @fills(side, letter, door) { return false }
-  if door.keeper is some(keeper) { return keeper == side }
+  if door.owner is some(owner) { return owner == side }
   not @fills(side.other(), letter, door)
     or is_better_fit(@plan_of(side), @plan_of(side.other()), letter)
 }
@@ -54,30 +54,30 @@ pub spec fn Dawn.wins(self, side: Side, letter: Letter, door: Door) -> Bool {
 pub fn Dawn.outcome(self, letter: Letter, door: Door) -> Outcome {
   claim every side: Side { (result.holder() == side) == @wins(side, letter, door) }
   claim match result {
-    :held(side) | :raided(side) => door.keeper == side
-    :taken(_) => door.keeper is none
+    :held(side) | :raided(side) => door.owner == side
+    :taken(_) => door.owner is none
     :deadlocked =>
-      door.keeper is none and @fills(:player, letter, door) and @fills(:rival, letter, door)
+      door.owner is none and @fills(:player, letter, door) and @fills(:rival, letter, door)
     :unclaimed =>
-      door.keeper is none and not @fills(:player, letter, door) and not @fills(:rival, letter, door)
+      door.owner is none and not @fills(:player, letter, door) and not @fills(:rival, letter, door)
   }
 
-  // Nobody gets a door without filling it exactly, or gets one that the other colony keeps.
+  // Nobody gets a door without filling it exactly, or gets one that the other colony owns.
   claim if result.holder() is some(side) {
-    @plan_of(side).width_at(letter) == door.width and door.keeper != side.other()
+    @plan_of(side).width_at(letter) == door.width and door.owner != side.other()
   }
 
   // A colony that fills a door gets it if it's their own, or a twig that the others didn't fill.
   claim every side: Side {
     if @plan_of(side).width_at(letter) == door.width {
-      (if door.keeper == side { result == :held(side) })
-        and (if door.keeper is none and @plan_of(side.other()).width_at(letter) != door.width {
+      (if door.owner == side { result == :held(side) })
+        and (if door.owner is none and @plan_of(side.other()).width_at(letter) != door.width {
           result == :taken(side)
         })
     }
   }
 
-  if door.keeper is some(side) {
+  if door.owner is some(side) {
     return if @plan_of(side).heads_at(letter).fill(door) { :held(side) } else { :raided(side) }
   }
 
@@ -130,8 +130,8 @@ pub spec fn Dawn.door_tomorrow(self, letter: Letter) -> Door? {
   if letter < 3 or letter >= 23 { return door }
   if door.width >= 9 { return none }
   worn = Door { width: door.width + 1, brood: door.brood }
-  if @wins(:player, letter, door) { return Door { ..worn, keeper: :player } }
-  if @wins(:rival, letter, door) { return Door { ..worn, keeper: :rival } }
+  if @wins(:player, letter, door) { return Door { ..worn, owner: :player } }
+  if @wins(:rival, letter, door) { return Door { ..worn, owner: :rival } }
   none
 }
 
@@ -144,7 +144,7 @@ pub fn Dawn.next_branch(self) -> Branch {
   for letter, twig in @branch.twigs {
     door = twig else continue
     if @outcome(letter, door).holder() is some(side) and not will_split(letter, door) {
-      next.twigs[letter] = Door { ..door, width: door.width + 1, keeper: side }
+      next.twigs[letter] = Door { ..door, width: door.width + 1, owner: side }
     }
   }
 
@@ -153,7 +153,7 @@ pub fn Dawn.next_branch(self) -> Branch {
 
 // A twig's fate depends on the heads there, and not on which colony they belong to.
 pub proof fn neither_colony_is_favored(played: Dawn, letter: Letter, twig: Door, side: Side) {
-  require twig.keeper is none
+  require twig.owner is none
 
   spec swapped = Dawn { ..played, player: played.rival, rival: played.player }
   claim (played.outcome(letter, twig) == :taken(side))
@@ -164,16 +164,16 @@ pub proof fn neither_colony_is_favored(played: Dawn, letter: Letter, twig: Door,
 pub proof fn no_door_is_shared_or_stolen(played: Dawn, letter: Letter, door: Door, side: Side) {
   claim not (played.wins(side, letter, door) and played.wins(side.other(), letter, door))
   claim if played.branch.door(letter) == door
-      and door.keeper == side
+      and door.owner == side
       and played.door_tomorrow(letter) is some(next) {
-    next.keeper == side
+    next.owner == side
   }
 }
 
 spec fn brood_held_at(plan: Plan, branch: Branch, side: Side, letter: Int) -> Int {
   if 0 <= letter < letter_count
       and branch.door(letter) is some(door)
-      and door.keeper == side
+      and door.owner == side
       and plan.width_at(letter) == door.width {
     door.brood
   } else {
@@ -191,7 +191,7 @@ pub spec fn brood_held_before(plan: Plan, branch: Branch, side: Side, end: Int) 
 
 pub spec fn pushes_as_hard(plan: Plan, other: Plan, branch: Branch) -> Bool {
   every letter: Letter {
-    if branch.door(letter) is some(door) and door.keeper is none {
+    if branch.door(letter) is some(door) and door.owner is none {
       strength(plan.heads_at(letter), door) >= strength(other.heads_at(letter), door)
     }
   }
@@ -212,15 +212,12 @@ pub spec fn are_alike(plan: Plan, other: Plan, branch: Branch, side: Side) -> Bo
 // The plan fills this nest of the colony's, and the nest won't split at dawn.
 pub spec fn keeps_nest(plan: Plan, branch: Branch, side: Side, letter: Letter) -> Bool {
   door = branch.door(letter) else return false
-  3 <= letter < 23
-    and door.keeper == side
-    and door.width < 9
-    and plan.width_at(letter) == door.width
+  3 <= letter < 23 and door.owner == side and door.width < 9 and plan.width_at(letter) == door.width
 }
 
 // A nest is still there tomorrow just when its colony's plan keeps it, whatever the other one does.
 pub proof fn kept_nests_last(played: Dawn, side: Side, letter: Letter, nest: Door) {
-  require played.branch.door(letter) == nest and nest.keeper == side and not is_home(letter)
+  require played.branch.door(letter) == nest and nest.owner == side and not is_home(letter)
   claim keeps_nest(played.plan_of(side), played.branch, side, letter)
     == (played.door_tomorrow(letter) is not none)
 }

@@ -32,16 +32,16 @@ test "brood is saved behind the doors that were held or taken, and no others" {
   // Soldier 6 takes D, which leaves a gap at C.
   away = dawn_at(Door { width: 6, brood: 4 }, "ABCABD", "XYZXYZ")
   expect away.brood_saved(:player) == 3 + 5 + 4 and away.brood_saved(:rival) == 14
-  expect away.outcome(letter('C'), Door { width: 9, brood: 6, keeper: :player }) == :raided(:player)
+  expect away.outcome(letter('C'), Door { width: 9, brood: 6, owner: :player }) == :raided(:player)
 }
 
 test "a twig that's taken becomes a nest, one wider" {
   next = dawn_at(Door { width: 6, brood: 4 }, "ABCABC", "XYZXYD").next_branch()
-  expect next == branch_with([Door { width: 7, brood: 4, keeper: :rival }])
+  expect next == branch_with([Door { width: 7, brood: 4, owner: :rival }])
 }
 
 test "a nest that's held stays, until it splits" {
-  wide = Door { width: 9, brood: 4, keeper: :player }
+  wide = Door { width: 9, brood: 4, owner: :player }
   expect dawn_at(Door { ..wide, width: 8 }, "ADCABD", "XYZXYZ").next_branch() == branch_with([wide])
 
   last = dawn_at(wide, "ABDABD", "XYZXYZ")
@@ -50,9 +50,9 @@ test "a nest that's held stays, until it splits" {
 }
 
 test "raided nests and twigs that nobody took are gone, but homes stay" {
-  nest = Door { width: 6, brood: 4, keeper: :player }
+  nest = Door { width: 6, brood: 4, owner: :player }
   expect dawn_at(nest, "DBCABC", "XYZXYZ").next_branch() == Branch {}
-  expect dawn_at(Door { ..nest, keeper: none }, "ABCABD", "XYZXYD").next_branch() == Branch {}
+  expect dawn_at(Door { ..nest, owner: none }, "ABCABD", "XYZXYD").next_branch() == Branch {}
 }
 
 test "the level lasts from one night to the next" {

@@ -80,7 +80,7 @@ fn whole_game(seed: u64, takes_hints: Bool = false, level: Level = 5) -> List<Re
 
 fn twigs_by_night(seed: u64, takes_hints: Bool = false, level: Level = 5) -> List<List<Door>> {
   whole_game(seed, takes_hints, level)
-    .map(report => report.dawn.branch.kept_by(none).map(((_, door)) => door))
+    .map(report => report.dawn.branch.owned_by(none).map(((_, door)) => door))
 }
 
 test "a seed gives the same twigs however it's played, and at every level" {
@@ -163,9 +163,9 @@ test "with nests on the branch too, a perfect reply gains little against the mix
   seed = u64(each(0..6))
   takes_hints = seed % 3 != 0
   later = whole_game(seed, takes_hints)[1..].map(report => (report.dawn.branch, report.mix))
-  expect later.any(((branch, _)) => branch.kept_by(:rival).size > 3)
+  expect later.any(((branch, _)) => branch.owned_by(:rival).size > 3)
   if takes_hints {
-    expect later.any(((branch, _)) => branch.kept_by(:player).size > 3)
+    expect later.any(((branch, _)) => branch.owned_by(:player).size > 3)
   }
 
   losses = later.map(((branch, mix)) => brood_given_away(branch, :rival, mix))

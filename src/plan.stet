@@ -85,7 +85,7 @@ pub fn Heads.fill(self, door: Door) -> Bool { @width == door.width }
 pub spec fn Plan.fits_at(self, branch: Branch, side: Side, letter: Letter) -> Bool {
   if @count_at(letter) == 0 { return true }
   door = branch.door(letter) else return false
-  door.keeper != side.other() and @count_at(letter) <= 2 and @width_at(letter) <= door.width
+  door.owner != side.other() and @count_at(letter) <= 2 and @width_at(letter) <= door.width
 }
 
 pub spec fn Plan.fits(self, branch: Branch, side: Side) -> Bool {

@@ -1,7 +1,7 @@
 import ./helpers { branch_with, letter, plan_of }
 
 fn example() -> Branch {
-  branch_with([Door { width: 4, brood: 3 }, Door { width: 6, brood: 3, keeper: :rival }])
+  branch_with([Door { width: 4, brood: 3 }, Door { width: 6, brood: 3, owner: :rival }])
 }
 
 test "heads fill a door only if their widths add up to its own" {
@@ -66,7 +66,7 @@ test "the legal plans are those that trying every assignment finds" {
     }
   }
 
-  others_nest = Door { width: 6, brood: 3, keeper: side.other() }
+  others_nest = Door { width: 6, brood: 3, owner: side.other() }
   plans = legal_plans(branch_with([Door { width: 4, brood: 3 }, others_nest], level), side)
   expect plans.size == expected.size
   for posts in expected { expect plans.has(plan_of(posts)) }

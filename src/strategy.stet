@@ -57,14 +57,14 @@ spec fn Candidate.is_true_to(self, own: [(Letter, Door)], twigs: [(Letter, Door)
 proof fn own_doors_add_up(plan: Plan, branch: Branch, side: Side, end: Int) {
   require 0 <= end <= letter_count
   decreases end
-  claim brood_filled(plan, branch.kept_before(side, end))
+  claim brood_filled(plan, branch.owned_before(side, end))
     == brood_held_before(plan, branch, side, end)
 
   if end > 0 { own_doors_add_up(plan, branch, side, end - 1) }
 }
 
 spec fn Candidate.is_true_on(self, branch: Branch, side: Side) -> Bool {
-  @is_true_to(branch.kept_before(side, letter_count), branch.kept_before(none, letter_count))
+  @is_true_to(branch.owned_before(side, letter_count), branch.owned_before(none, letter_count))
 }
 
 // Comparing two candidates is the same as comparing their plans on the branch.
@@ -84,7 +84,7 @@ proof fn candidates_compare_as_plans(
 // Says whether this is a nest of the colony's that the plan keeps for tomorrow.
 fn keeps(plan: Plan, branch: Branch, side: Side, letter: Letter) -> Bool {
   door = branch.door(letter) else return false
-  door.keeper == side
+  door.owner == side
     and not is_home(letter)
     and not will_split(letter, door)
     and plan.heads_at(letter).fill(door)
@@ -153,8 +153,8 @@ fn candidates(branch: Branch, side: Side) -> List<Candidate> {
   }
 
   proof staying_home_is_legal(branch)
-  own = branch.kept_by(side)
-  twigs = branch.kept_by(none)
+  own = branch.owned_by(side)
+  twigs = branch.owned_by(none)
   plans = legal_plans(branch, side)
   var best = List<Candidate>()
   for done, plan in plans {
@@ -279,7 +279,7 @@ pub fn build_mix(branch: Branch, side: Side, edit rng: random.Rng) -> List<Choic
   claim result.size > 0 and every choice in result { choice.tickets > 0 }
 
   ours = candidates(branch, side)
-  picks = rehearse(ours, candidates(branch, side.other()), branch.kept_by(none), edit rng)
+  picks = rehearse(ours, candidates(branch, side.other()), branch.owned_by(none), edit rng)
   most = picks.max() else panic("staying home is always a candidate")
   var mix = List<Choice>()
   for index, tickets in picks {

@@ -12,8 +12,8 @@ fn first_night(seed: Int) -> Branch {
 fn uneven(level: Level) -> Branch {
   branch_with(
     [
-      Door { width: 7, brood: 6, keeper: :player },
-      Door { width: 5, brood: 4, keeper: :rival },
+      Door { width: 7, brood: 6, owner: :player },
+      Door { width: 5, brood: 4, owner: :rival },
       Door { width: 6, brood: 7 },
       Door { width: 5, brood: 5 },
       Door { width: 8, brood: 6 },
@@ -27,7 +27,7 @@ test "the computer scores each pair of plans as the dawn does" {
   players = candidates(night, :player)
   for rival in candidates(night, :rival) {
     for player in players {
-      expect margin(rival, player, night.kept_by(none))
+      expect margin(rival, player, night.owned_by(none))
         == lead(night, :rival, rival.plan, player.plan)
     }
   }
@@ -70,15 +70,15 @@ test "the yardstick sees a spare soldier, a weaker fit and a home that could hav
 // Any night's twigs, with up to three nests for each colony.
 fn any_night(level: Level, edit rng: random.Rng) -> Branch {
   var nests = List<Door>()
-  for keeper in Side.all {
+  for owner in Side.all {
     for _ in 0..rng.below(4) {
-      nests.push(Door { width: rng.between(5, 9), brood: rng.between(3, 8), keeper })
+      nests.push(Door { width: rng.between(5, 9), brood: rng.between(3, 8), owner })
     }
   }
 
   var twigs = Branch {}
   twigs.add_twigs(rng.between(1, 5), edit rng)
-  branch_with(nests + twigs.kept_by(none).map(((_, door)) => door), level)
+  branch_with(nests + twigs.owned_by(none).map(((_, door)) => door), level)
 }
 
 test "no plan in either colony's mix gives something up for nothing, at any level" {
@@ -140,7 +140,7 @@ test "plans are drawn in proportion to their tickets" {
 // Six soldiers can fill at most four doors, so a colony never has more than four nests.
 test "the computer copes with a branch that's fuller than any game's" {
   set_time_limit(120s)
-  nests = [6, 7, 8, 9].map(width => Door { width, brood: 8, keeper: :rival })
+  nests = [6, 7, 8, 9].map(width => Door { width, brood: 8, owner: :rival })
   twigs = [5, 6, 7, 8].map(width => Door { width, brood: 8 })
   var rng = random.new(1)
   expect build_mix(branch_with(nests + twigs), :rival, edit rng).size >= 2

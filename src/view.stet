@@ -14,7 +14,7 @@ fn name(letter: Letter) -> Text { "{Char(u8('A' + letter))}" }
 
 // Names a door and its kind, as in "A home".
 fn label(letter: Letter, door: Door) -> Text {
-  kind = if is_home(letter) { "home" } else if door.keeper is none { "twig" } else { "nest" }
+  kind = if is_home(letter) { "home" } else if door.owner is none { "twig" } else { "nest" }
   "{name(letter)} {kind}"
 }
 
@@ -41,11 +41,11 @@ fn exact_fits(door: Door, soldiers: [Soldier]) -> Text {
   fits.join("  ")
 }
 
-// A door has its keeper's fits. A twig has the player's, and the rival's too if they differ.
+// A door has its owner's fits. A twig has the player's, and the rival's too if they differ.
 fn filled_by(door: Door, level: Level) -> Text {
   player = exact_fits(door, soldiers_of(level, :player))
   rival = exact_fits(door, soldiers_of(level, :rival))
-  match door.keeper {
+  match door.owner {
     some(:player) => player
     some(:rival) => rival
     none => if player == rival { player } else { "{player}  (rival: {rival})" }
@@ -78,8 +78,8 @@ pub fn dusk(night: Night, branch: Branch, score: Score) -> Text {
     "         door    brood  width  doorway      filled by, strongest first",
   ]
 
-  for (keeper, title) in door_groups {
-    for index, (letter, door) in branch.kept_by(keeper) {
+  for (owner, title) in door_groups {
+    for index, (letter, door) in branch.owned_by(owner) {
       note = if will_split(letter, door) { "  (splits at dawn)" } else { "" }
       sizes = "{door.brood}      {door.width}"
       picture = doorway(door, [])
@@ -240,8 +240,8 @@ pub fn dawn(report: Report) -> Text {
   lines.push(heading("Dawn after night {report.night}"))
   lines.push("         door    your heads   rival's heads")
 
-  for (keeper, title) in door_groups {
-    for index, (letter, door) in played.branch.kept_by(keeper) {
+  for (owner, title) in door_groups {
+    for index, (letter, door) in played.branch.owned_by(owner) {
       player = heads_cell(played, :player, letter, door)
       rival = heads_cell(played, :rival, letter, door)
       outcome = outcome_text(played, letter, door)

@@ -3,8 +3,8 @@ import ./strategy { Choice }
 
 fn example() -> Branch {
   branch_with([
-    Door { width: 9, brood: 6, keeper: :player },
-    Door { width: 5, brood: 4, keeper: :rival },
+    Door { width: 9, brood: 6, owner: :player },
+    Door { width: 5, brood: 4, owner: :rival },
     Door { width: 6, brood: 7 },
     Door { width: 4, brood: 5 },
   ])
@@ -36,7 +36,7 @@ test "the fits for every width that a door can have" {
     == ["1+3  4", "1+4  2+3  5", "1+5  2+4  6", "1+6  2+5  3+4", "2+6  3+5", "3+6  4+5"]
 }
 
-test "a nest lists only its keeper's fits" {
+test "a nest lists only its owner's fits" {
   text = dusk(3, Branch { ..example(), level: 6 }, Score {})
   expect text.contains("D nest      6      9  (.........)  4+5  (splits at dawn)\n")
   expect text.contains("E nest      4      5  (.....)      2+3  5\n")

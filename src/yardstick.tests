@@ -20,7 +20,7 @@ pub fn lead(branch: Branch, side: Side, ours: Plan, theirs: Plan) -> Int {
 
 // For each way of pushing at the empty twigs, keeps the plan that saves the most if it's unopposed.
 fn plans_worth_playing(branch: Branch, side: Side) -> List<Plan> {
-  twigs = branch.kept_by(none)
+  twigs = branch.owned_by(none)
   legal_plans(branch, side)
     .group_by(plan => twigs.map(((letter, door)) => strength(plan.heads_at(letter), door)))
     .filter_map((_, plans) => {
@@ -41,11 +41,11 @@ pub fn highest_lead(branch: Branch, side: Side, mix: [Choice]) -> Int {
 // The brood that a plan holds behind its own doors, and then how hard it pushes for each twig.
 fn standing(branch: Branch, side: Side, plan: Plan) -> List<Int> {
   night = night_of(branch, side, plan, Plan {})
-  held = branch.kept_by(side).sum(((letter, door)) => {
+  held = branch.owned_by(side).sum(((letter, door)) => {
     if night.outcome(letter, door) == :held(side) { Int(door.brood) } else { 0 }
   })
 
-  [held] + branch.kept_by(none).map(((letter, door)) => strength(plan.heads_at(letter), door))
+  [held] + branch.owned_by(none).map(((letter, door)) => strength(plan.heads_at(letter), door))
 }
 
 // Lists the plans of a mix that give something up for nothing. For each, some legal plan holds more
@@ -66,7 +66,7 @@ pub fn alike_plans(branch: Branch, side: Side) -> List<List<Plan>> {
 // The colony's doors on the next night, if the other colony sends nobody.
 fn doors_tomorrow(branch: Branch, side: Side, plan: Plan) -> Set<Letter> {
   tomorrow = night_of(branch, side, plan, Plan {}).next_branch()
-  Set.of(tomorrow.kept_by(side).map(((letter, _)) => letter))
+  Set.of(tomorrow.owned_by(side).map(((letter, _)) => letter))
 }
 
 // Says whether one of the plans that are alike leaves the colony all the same doors, and another.
