@@ -1,9 +1,10 @@
 // The coach's word on a plan. It works from a night's report, so only once that night is over.
 import ./branch { Branch }
-import ./dawn { Dawn, as_good_leads_as_much, is_as_good, wastes_no_nest }
+import ./compare { as_good_leads_as_much, is_as_good, sound_plans, wastes_no_nest }
+import ./dawn { Dawn }
 import ./game { Report }
 import ./plan { Plan }
-import ./strategy { Choice, sound_plans }
+import ./strategy { Choice }
 
 // Each lead is added up over all the tickets in the rival's mix, so that it's exact. To get an
 // average, divide it by their number.

@@ -88,7 +88,7 @@ pub fn Dawn.outcome(self, letter: Letter, door: Door) -> Outcome {
   if player > 0 { :deadlocked } else { :unclaimed }
 }
 
-spec fn Dawn.brood_won_at(self, letter: Int, side: Side) -> Int {
+pub spec fn Dawn.brood_won_at(self, letter: Int, side: Side) -> Int {
   if 0 <= letter < letter_count
       and @branch.door(letter) is some(door)
       and @wins(side, letter, door) {
@@ -102,6 +102,9 @@ spec fn Dawn.brood_won_at(self, letter: Int, side: Side) -> Int {
 pub spec fn Dawn.brood_won(self, side: Side) -> Int {
   range_list(0, letter_count).sum(letter => @brood_won_at(letter, side))
 }
+
+// The player's brood less the rival's.
+pub spec fn Dawn.lead(self) -> Int { @brood_won(:player) - @brood_won(:rival) }
 
 fn Dawn.brood_saved_at(self, letter: Letter, side: Side) -> Int {
   claim result == @brood_won_at(letter, side)
@@ -168,114 +171,4 @@ pub proof fn no_door_is_shared_or_stolen(played: Dawn, letter: Letter, door: Doo
       and played.door_tomorrow(letter) is some(next) {
     next.owner == side
   }
-}
-
-spec fn brood_held_at(plan: Plan, branch: Branch, side: Side, letter: Int) -> Int {
-  if 0 <= letter < letter_count
-      and branch.door(letter) is some(door)
-      and door.owner == side
-      and plan.width_at(letter) == door.width {
-    door.brood
-  } else {
-    0
-  }
-}
-
-// The brood behind the colony's own doors that hold, among the letters before `end`.
-pub spec fn brood_held_before(plan: Plan, branch: Branch, side: Side, end: Int) -> Int {
-  decreases end
-
-  if end <= 0 { return 0 }
-  brood_held_before(plan, branch, side, end - 1) + brood_held_at(plan, branch, side, end - 1)
-}
-
-pub spec fn pushes_as_hard(plan: Plan, other: Plan, branch: Branch) -> Bool {
-  every letter: Letter {
-    if branch.door(letter) is some(door) and door.owner is none {
-      strength(plan.heads_at(letter), door) >= strength(other.heads_at(letter), door)
-    }
-  }
-}
-
-// It holds at least as much brood as the other plan, and pushes at least as hard for every twig.
-pub spec fn is_as_good(plan: Plan, other: Plan, branch: Branch, side: Side) -> Bool {
-  brood_held_before(plan, branch, side, letter_count)
-      >= brood_held_before(other, branch, side, letter_count)
-    and pushes_as_hard(plan, other, branch)
-}
-
-// They hold the same total brood, and push equally hard for every twig.
-pub spec fn are_alike(plan: Plan, other: Plan, branch: Branch, side: Side) -> Bool {
-  is_as_good(plan, other, branch, side) and is_as_good(other, plan, branch, side)
-}
-
-// The plan fills this nest of the colony's, and the nest won't split at dawn.
-pub spec fn keeps_nest(plan: Plan, branch: Branch, side: Side, letter: Letter) -> Bool {
-  door = branch.door(letter) else return false
-  3 <= letter < 23 and door.owner == side and door.width < 9 and plan.width_at(letter) == door.width
-}
-
-// A nest is still there tomorrow just when its colony's plan keeps it, whatever the other one does.
-pub proof fn kept_nests_last(played: Dawn, side: Side, letter: Letter, nest: Door) {
-  require played.branch.door(letter) == nest and nest.owner == side and not is_home(letter)
-  claim keeps_nest(played.plan_of(side), played.branch, side, letter)
-    == (played.door_tomorrow(letter) is not none)
-}
-
-// It keeps all the nests that the other plan keeps, and another too.
-pub spec fn keeps_more_nests(plan: Plan, other: Plan, branch: Branch, side: Side) -> Bool {
-  (every letter: Letter {
-    if keeps_nest(other, branch, side, letter) { keeps_nest(plan, branch, side, letter) }
-  })
-    and any letter: Letter {
-      keeps_nest(plan, branch, side, letter) and not keeps_nest(other, branch, side, letter)
-    }
-}
-
-// The plan gives up no nest for nothing.
-pub spec fn wastes_no_nest(plan: Plan, branch: Branch, side: Side) -> Bool {
-  every other: Plan {
-    if other.is_legal(branch, side) and are_alike(other, plan, branch, side) {
-      not keeps_more_nests(other, plan, branch, side)
-    }
-  }
-}
-
-// The player's brood less the rival's.
-pub spec fn Dawn.lead(self) -> Int { @brood_won(:player) - @brood_won(:rival) }
-
-// A plan that's as good as the one that was played would have led by as much.
-pub proof fn as_good_leads_as_much(played: Dawn, plan: Plan) {
-  require is_as_good(plan, played.player, played.branch, :player)
-  claim Dawn { ..played, player: plan }.lead() >= played.lead()
-
-  harder_push_leads_as_much(played, plan, letter_count)
-}
-
-// The player's lead at the letters before `end`, leaving out the player's own doors.
-spec fn Dawn.lead_abroad(self, end: Int) -> Int {
-  range_list(0, end).sum(letter => @brood_won_at(letter, :player))
-    - range_list(0, end).sum(letter => @brood_won_at(letter, :rival))
-    - brood_held_before(@player, @branch, :player, end)
-}
-
-proof fn harder_push_leads_as_much(played: Dawn, plan: Plan, end: Int) {
-  require pushes_as_hard(plan, played.player, played.branch) and 0 <= end <= letter_count
-  decreases end
-  claim Dawn { ..played, player: plan }.lead_abroad(end) >= played.lead_abroad(end)
-
-  if end > 0 {
-    harder_push_leads_as_much(played, plan, end - 1)
-    harder_push_leads_at(played, plan, end - 1)
-  }
-}
-
-proof fn harder_push_leads_at(played: Dawn, plan: Plan, letter: Letter) {
-  require pushes_as_hard(plan, played.player, played.branch)
-
-  spec instead = Dawn { ..played, player: plan }
-  claim instead.brood_won_at(letter, :rival) <= played.brood_won_at(letter, :rival)
-  claim instead.brood_won_at(letter, :player) - brood_held_at(plan, played.branch, :player, letter)
-    >= played.brood_won_at(letter, :player)
-      - brood_held_at(played.player, played.branch, :player, letter)
 }

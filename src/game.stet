@@ -2,7 +2,8 @@
 // leaves it only in the report of a night that has been played.
 import random
 import ./branch { Branch, Letter, Night, Side, arrival_night, night_count }
-import ./dawn { Dawn, wastes_no_nest }
+import ./compare { wastes_no_nest }
+import ./dawn { Dawn }
 import ./level { Level, has_soldier }
 import ./orders { Order }
 import ./plan { Plan, Soldier, staying_home }

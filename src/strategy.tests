@@ -1,7 +1,8 @@
 import ./dawn { Dawn }
-import ./helpers { branch_with, plan_of }
+import ./helpers { any_night, branch_with, plan_of }
 import ./level { Level, even_level }
-import ./yardstick { alike_plans, brood_given_away, lead, wasteful_plans, wastes_a_nest }
+import ./plan { legal_plans }
+import ./yardstick { brood_given_away, lead, wasteful_plans }
 
 fn first_night(seed: Int) -> Branch {
   var made = Branch {}, rng = random.new(seed)
@@ -67,20 +68,6 @@ test "the yardstick sees a spare soldier, a weaker fit and a home that could hav
   expect wasteful_plans(twig, :rival, mix) == wasteful
 }
 
-// Any night's twigs, with up to three nests for each colony.
-fn any_night(level: Level, edit rng: random.Rng) -> Branch {
-  var nests = List<Door>()
-  for owner in Side.all {
-    for _ in 0..rng.below(4) {
-      nests.push(Door { width: rng.between(5, 9), brood: rng.between(3, 8), owner })
-    }
-  }
-
-  var twigs = Branch {}
-  twigs.add_twigs(rng.between(1, 5), edit rng)
-  branch_with(nests + twigs.owned_by(none).map(((_, door)) => door), level)
-}
-
 test "no plan in either colony's mix gives something up for nothing, at any level" {
   set_time_limit(120s)
   level = each(1..=6)
@@ -88,23 +75,6 @@ test "no plan in either colony's mix gives something up for nothing, at any leve
   var rng = random.new(if level == even_level { each(0..20) } else { 10 * level + each(0..3) })
   night = any_night(level, edit rng)
   expect wasteful_plans(night, side, build_mix(night, side, edit rng)) == []
-}
-
-// A plan's place in the list decides its chance, so a seed's game depends on their order too.
-test "each sound plan is the first of those alike, unless that gives up a nest for nothing" {
-  set_time_limit(120s)
-  level = each(1..=6)
-  side = each(Side.all)
-  var rng = random.new(100 * level + each(0..3))
-  night = any_night(level, edit rng)
-  sound = sound_plans(night, side)
-  groups = alike_plans(night, side).filter(alike => sound.any(plan => alike.has(plan)))
-  expect groups.size == sound.size
-  for index, plan in sound {
-    alike = groups[index]
-    expect alike.has(plan) and not wastes_a_nest(night, side, plan, alike)
-    expect plan == alike[0] or wastes_a_nest(night, side, alike[0], alike)
-  }
 }
 
 // Seed 7 has such a plan, as the strongest fits for its two richest twigs use different soldiers.
