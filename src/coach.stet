@@ -47,7 +47,7 @@ fn best_reply(branch: Branch, mix: [Choice]) -> Plan {
     }
   }
 
-  replies = sound_plans(branch, :player)
+  replies = sound_plans(branch, :player).map(rated => rated.plan)
   var best = replies[0]
   for done, reply in replies {
     invariant every earlier in replies[..done] {

@@ -1,7 +1,15 @@
 // When one of a colony's plans is as good as another, and which plans are worth playing at all.
+//
+// Those are the sound plans. Between them they're as good as every legal plan, and none gives
+// something up for nothing. The rival, a hint and the coach all choose from them.
+//
+// The spec functions come first, and define the words. The running code follows, and where a method
+// of RatedPlan has a spec function's name, that's its spec. The lemmas come last.
 import ./branch { Branch, Door, Letter, Side, is_home, letter_count }
 import ./dawn { Dawn, strength, will_split }
 import ./plan { Plan, legal_plans, staying_home_is_legal }
+
+// The words
 
 spec fn brood_held_at(plan: Plan, branch: Branch, side: Side, letter: Int) -> Int {
   if 0 <= letter < letter_count
@@ -15,14 +23,14 @@ spec fn brood_held_at(plan: Plan, branch: Branch, side: Side, letter: Int) -> In
 }
 
 // The brood behind the colony's own doors that hold, among the letters before `end`.
-pub spec fn brood_held_before(plan: Plan, branch: Branch, side: Side, end: Int) -> Int {
+spec fn brood_held_before(plan: Plan, branch: Branch, side: Side, end: Int) -> Int {
   decreases end
 
   if end <= 0 { return 0 }
   brood_held_before(plan, branch, side, end - 1) + brood_held_at(plan, branch, side, end - 1)
 }
 
-pub spec fn pushes_as_hard(plan: Plan, other: Plan, branch: Branch) -> Bool {
+spec fn pushes_as_hard(plan: Plan, other: Plan, branch: Branch) -> Bool {
   every letter: Letter {
     if branch.door(letter) is some(door) and door.owner is none {
       strength(plan.heads_at(letter), door) >= strength(other.heads_at(letter), door)
@@ -38,25 +46,18 @@ pub spec fn is_as_good(plan: Plan, other: Plan, branch: Branch, side: Side) -> B
 }
 
 // They hold the same total brood, and push equally hard for every twig.
-pub spec fn are_alike(plan: Plan, other: Plan, branch: Branch, side: Side) -> Bool {
+spec fn are_alike(plan: Plan, other: Plan, branch: Branch, side: Side) -> Bool {
   is_as_good(plan, other, branch, side) and is_as_good(other, plan, branch, side)
 }
 
 // The plan fills this nest of the colony's, and the nest won't split at dawn.
-pub spec fn keeps_nest(plan: Plan, branch: Branch, side: Side, letter: Letter) -> Bool {
+spec fn keeps_nest(plan: Plan, branch: Branch, side: Side, letter: Letter) -> Bool {
   door = branch.door(letter) else return false
   3 <= letter < 23 and door.owner == side and door.width < 9 and plan.width_at(letter) == door.width
 }
 
-// A nest is still there tomorrow just when its colony's plan keeps it, whatever the other one does.
-pub proof fn kept_nests_last(played: Dawn, side: Side, letter: Letter, nest: Door) {
-  require played.branch.door(letter) == nest and nest.owner == side and not is_home(letter)
-  claim keeps_nest(played.plan_of(side), played.branch, side, letter)
-    == (played.door_tomorrow(letter) is not none)
-}
-
 // It keeps all the nests that the other plan keeps, and another too.
-pub spec fn keeps_more_nests(plan: Plan, other: Plan, branch: Branch, side: Side) -> Bool {
+spec fn keeps_more_nests(plan: Plan, other: Plan, branch: Branch, side: Side) -> Bool {
   (every letter: Letter {
     if keeps_nest(other, branch, side, letter) { keeps_nest(plan, branch, side, letter) }
   })
@@ -74,18 +75,34 @@ pub spec fn wastes_no_nest(plan: Plan, branch: Branch, side: Side) -> Bool {
   }
 }
 
-// A plan, with all that decides its score: the brood behind its own doors that hold, and how hard
-// it pushes for each empty twig.
-pub data Candidate { plan: Plan, brood_held: Int, strengths: List<Int> }
-
-// It holds at least as much brood as the other, and pushes at least as hard for every twig.
-fn Candidate.is_as_good_as(self, other: Candidate) -> Bool {
-  @brood_held >= other.brood_held
-    and every index in 0..@strengths.size { @strengths[index] >= other.strengths[index] }
+// It's as good as the other plan, and if they're alike, the other doesn't keep more nests.
+spec fn stands_in_for(plan: Plan, other: Plan, branch: Branch, side: Side) -> Bool {
+  is_as_good(plan, other, branch, side)
+    and not (is_as_good(other, plan, branch, side) and keeps_more_nests(other, plan, branch, side))
 }
 
+spec fn has_stand_in(sound: [RatedPlan], plan: Plan, branch: Branch, side: Side) -> Bool {
+  any rated in sound { stands_in_for(rated.plan, plan, branch, side) }
+}
+
+// Each is legal and rated truly, and none is as good as another, so no two are alike.
+spec fn are_all_needed(sound: [RatedPlan], branch: Branch, side: Side) -> Bool {
+  (every rated in sound {
+    rated.is_true_on(branch, side) and rated.plan.is_legal(branch, side)
+  })
+    and every i in 0..sound.size, j in 0..sound.size {
+      if i != j { not is_as_good(sound[i].plan, sound[j].plan, branch, side) }
+    }
+}
+
+// The running code
+
+// A plan, with all that decides its score: the brood behind its own doors that hold, and how hard
+// it pushes for each empty twig.
+pub data RatedPlan { plan: Plan, brood_held: Int, strengths: List<Int> }
+
 // `own` and `twigs` are the colony's doors and the empty twigs.
-fn Candidate.new(plan: Plan, own: [(Letter, Door)], twigs: [(Letter, Door)]) -> Candidate {
+fn RatedPlan.new(plan: Plan, own: [(Letter, Door)], twigs: [(Letter, Door)]) -> RatedPlan {
   claim result.plan == plan and result.is_true_to(own, twigs)
 
   strengths = twigs.map(((letter, door)) => strength(plan.heads_at(letter), door))
@@ -93,19 +110,113 @@ fn Candidate.new(plan: Plan, own: [(Letter, Door)], twigs: [(Letter, Door)]) -> 
     if plan.heads_at(letter).fill(door) { Int(door.brood) } else { 0 }
   })
 
-  Candidate { plan, brood_held, strengths }
+  RatedPlan { plan, brood_held, strengths }
 }
+
+// The lemma `ratings_compare_as_plans` shows that this meets its spec.
+fn RatedPlan.is_as_good(self, other: RatedPlan) -> Bool {
+  @brood_held >= other.brood_held
+    and every index in 0..@strengths.size { @strengths[index] >= other.strengths[index] }
+}
+
+fn RatedPlan.keeps_nest(self, branch: Branch, side: Side, letter: Letter) -> Bool {
+  claim result == keeps_nest(@plan, branch, side, letter)
+
+  door = branch.door(letter) else return false
+  door.owner == side
+    and not is_home(letter)
+    and not will_split(letter, door)
+    and @plan.heads_at(letter).fill(door)
+}
+
+fn RatedPlan.keeps_more_nests(self, other: RatedPlan, branch: Branch, side: Side) -> Bool {
+  claim result == keeps_more_nests(@plan, other.plan, branch, side)
+
+  var keeps_another = false
+  for letter in 0..letter_count {
+    ours = @keeps_nest(branch, side, letter)
+    theirs = other.keeps_nest(branch, side, letter)
+    if theirs and not ours { return false }
+    if ours and not theirs { keeps_another = true }
+  }
+
+  keeps_another
+}
+
+// Lists the sound plans, with just one of any that are alike. There are about twenty.
+pub fn sound_plans(branch: Branch, side: Side) -> List<RatedPlan> {
+  claim result.size > 0
+  claim every rated in result { rated.plan.is_legal(branch, side) }
+  claim every rated in result { wastes_no_nest(rated.plan, branch, side) }
+  claim every plan: Plan {
+    if plan.is_legal(branch, side) {
+      any rated in result { is_as_good(rated.plan, plan, branch, side) }
+    }
+  }
+
+  own = branch.owned_by(side)
+  twigs = branch.owned_by(none)
+  plans = legal_plans(branch, side)
+  var sound = List<RatedPlan>()
+  for done, plan in plans {
+    invariant are_all_needed(sound, branch, side)
+    invariant every earlier in plans[..done] { has_stand_in(sound, earlier, branch, side) }
+
+    consider(edit sound, RatedPlan(plan, own, twigs), branch, side)
+  }
+
+  proof staying_home_is_legal(branch)
+  proof needed_plans_waste_no_nest(sound, branch, side)
+  sound
+}
+
+// Adds a plan to those that are sound so far, unless one of them can stand in for it, and drops
+// those that it's as good as.
+fn consider(edit sound: List<RatedPlan>, take next: RatedPlan, branch: Branch, side: Side) {
+  proved require next.is_true_on(branch, side) and next.plan.is_legal(branch, side)
+  proved require are_all_needed(sound, branch, side)
+  claim are_all_needed(sound, branch, side)
+  claim has_stand_in(sound, next.plan, branch, side)
+  claim every plan: Plan {
+    if has_stand_in(old sound, plan, branch, side) { has_stand_in(sound, plan, branch, side) }
+  }
+
+  proof dropping_loses_nothing(sound, next, branch, side)
+  if sound.find_where(other => other.is_as_good(next)) is some(index) {
+    // One that's alike and keeps more nests takes the other's place, and so its chance in a mix.
+    if next.is_as_good(sound[index]) and next.keeps_more_nests(sound[index], branch, side) {
+      sound[index] = next
+    }
+  } else {
+    sound.retain(other => not next.is_as_good(other))
+    sound.push(next)
+  }
+}
+
+// Lemmas: comparing ratings is the same as comparing plans
 
 spec fn brood_filled(plan: Plan, doors: [(Letter, Door)]) -> Int {
   doors.sum(((letter, door)) => if plan.width_at(letter) == door.width { door.brood } else { 0 })
 }
 
-spec fn Candidate.is_true_to(self, own: [(Letter, Door)], twigs: [(Letter, Door)]) -> Bool {
+spec fn RatedPlan.is_true_to(self, own: [(Letter, Door)], twigs: [(Letter, Door)]) -> Bool {
   @brood_held == brood_filled(@plan, own)
     and @strengths.size == twigs.size
     and every index in 0..twigs.size {
       @strengths[index] == strength(@plan.heads_at(twigs[index].0), twigs[index].1)
     }
+}
+
+spec fn RatedPlan.is_true_on(self, branch: Branch, side: Side) -> Bool {
+  @is_true_to(branch.owned_before(side, letter_count), branch.owned_before(none, letter_count))
+}
+
+proof fn ratings_compare_as_plans(ours: RatedPlan, theirs: RatedPlan, branch: Branch, side: Side) {
+  require ours.is_true_on(branch, side) and theirs.is_true_on(branch, side)
+  claim ours.is_as_good(theirs) == is_as_good(ours.plan, theirs.plan, branch, side)
+
+  own_doors_add_up(ours.plan, branch, side, letter_count)
+  own_doors_add_up(theirs.plan, branch, side, letter_count)
 }
 
 proof fn own_doors_add_up(plan: Plan, branch: Branch, side: Side, end: Int) {
@@ -117,165 +228,48 @@ proof fn own_doors_add_up(plan: Plan, branch: Branch, side: Side, end: Int) {
   if end > 0 { own_doors_add_up(plan, branch, side, end - 1) }
 }
 
-spec fn Candidate.is_true_on(self, branch: Branch, side: Side) -> Bool {
-  @is_true_to(branch.owned_before(side, letter_count), branch.owned_before(none, letter_count))
-}
+// Lemmas: no plan is dropped without a stand-in, and no nest is wasted
 
-// Comparing two candidates is the same as comparing their plans on the branch.
-proof fn candidates_compare_as_plans(
-  ours: Candidate,
-  theirs: Candidate,
-  branch: Branch,
-  side: Side,
-) {
-  require ours.is_true_on(branch, side) and theirs.is_true_on(branch, side)
-  claim ours.is_as_good_as(theirs) == is_as_good(ours.plan, theirs.plan, branch, side)
-
-  own_doors_add_up(ours.plan, branch, side, letter_count)
-  own_doors_add_up(theirs.plan, branch, side, letter_count)
-}
-
-// Says whether this is a nest of the colony's that the plan keeps for tomorrow.
-fn keeps(plan: Plan, branch: Branch, side: Side, letter: Letter) -> Bool {
-  door = branch.door(letter) else return false
-  door.owner == side
-    and not is_home(letter)
-    and not will_split(letter, door)
-    and plan.heads_at(letter).fill(door)
-}
-
-// Says whether the plan keeps all the nests that the other keeps, and another too.
-fn saves_a_nest(plan: Plan, other: Plan, branch: Branch, side: Side) -> Bool {
-  claim result == keeps_more_nests(plan, other, branch, side)
-
-  var saves = false
-  for letter in 0..letter_count {
-    ours = keeps(plan, branch, side, letter)
-    theirs = keeps(other, branch, side, letter)
-    if theirs and not ours { return false }
-    if ours and not theirs { saves = true }
+// What `consider` relies on, for the next plan and each that it's compared with.
+proof fn dropping_loses_nothing(sound: [RatedPlan], next: RatedPlan, branch: Branch, side: Side) {
+  require next.is_true_on(branch, side) and every rated in sound { rated.is_true_on(branch, side) }
+  claim every rated in sound {
+    rated.is_as_good(next) == is_as_good(rated.plan, next.plan, branch, side)
+      and next.is_as_good(rated) == is_as_good(next.plan, rated.plan, branch, side)
+  } by {
+    ratings_compare_as_plans(rated, next, branch, side)
+    ratings_compare_as_plans(next, rated, branch, side)
   }
 
-  saves
-}
-
-// It's as good as the other plan, and if they're alike, the other doesn't keep more nests.
-spec fn stands_in_for(plan: Plan, other: Plan, branch: Branch, side: Side) -> Bool {
-  is_as_good(plan, other, branch, side)
-    and not (is_as_good(other, plan, branch, side) and keeps_more_nests(other, plan, branch, side))
-}
-
-// A plan that's better than one that was kept, or alike with more nests, can take over from it.
-proof fn takes_over(plan: Plan, kept: Plan, branch: Branch, side: Side) {
-  claim if is_as_good(plan, kept, branch, side) and not stands_in_for(kept, plan, branch, side) {
-    every other: Plan {
-      if stands_in_for(kept, other, branch, side) { stands_in_for(plan, other, branch, side) }
+  // If it displaces another plan, it stands in for all that the other did, and for itself.
+  claim every rated in sound, other: Plan {
+    if is_as_good(next.plan, rated.plan, branch, side)
+        and not stands_in_for(rated.plan, next.plan, branch, side)
+        and stands_in_for(rated.plan, other, branch, side) {
+      stands_in_for(next.plan, other, branch, side)
     }
   }
+
+  claim stands_in_for(next.plan, next.plan, branch, side)
 }
 
-// None is as good as another, so no two are alike.
-spec fn are_all_needed(best: [Candidate], branch: Branch, side: Side) -> Bool {
-  every i in 0..best.size, j in 0..best.size {
-    if i != j { not is_as_good(best[i].plan, best[j].plan, branch, side) }
-  }
-}
-
-// Only a candidate itself can stand in for a plan that's alike, since no other is as good as it.
-proof fn needed_wastes_no_nest(best: [Candidate], index: Int, branch: Branch, side: Side) {
-  require 0 <= index < best.size and are_all_needed(best, branch, side)
+// Only a sound plan itself can stand in for one that's alike, since no other is as good as it.
+proof fn needed_plans_waste_no_nest(sound: [RatedPlan], branch: Branch, side: Side) {
+  require are_all_needed(sound, branch, side)
   require every plan: Plan {
-    if plan.is_legal(branch, side) {
-      any kept in best { stands_in_for(kept.plan, plan, branch, side) }
-    }
+    if plan.is_legal(branch, side) { has_stand_in(sound, plan, branch, side) }
   }
 
-  claim wastes_no_nest(best[index].plan, branch, side)
+  claim every index in 0..sound.size { wastes_no_nest(sound[index].plan, branch, side) }
 }
 
-// Leaves out each plan that another is as good as, so that none gives something up for nothing.
-// Of plans that are alike, the first stays unless a later one saves a nest. That leaves about
-// twenty.
-pub fn candidates(branch: Branch, side: Side) -> List<Candidate> {
-  claim every candidate in result { candidate.plan.is_legal(branch, side) }
-  claim every candidate in result { wastes_no_nest(candidate.plan, branch, side) }
-  claim result.size > 0
-  claim every plan: Plan {
-    if plan.is_legal(branch, side) {
-      any candidate in result { is_as_good(candidate.plan, plan, branch, side) }
-    }
-  }
+// Lemmas: the words mean what they say at dawn
 
-  proof staying_home_is_legal(branch)
-  own = branch.owned_by(side)
-  twigs = branch.owned_by(none)
-  plans = legal_plans(branch, side)
-  var best = List<Candidate>()
-  for done, plan in plans {
-    invariant every kept in best {
-      kept.is_true_on(branch, side) and kept.plan.is_legal(branch, side)
-    }
-
-    invariant are_all_needed(best, branch, side)
-    invariant every earlier in plans[..done] {
-      any kept in best { stands_in_for(kept.plan, earlier, branch, side) }
-    }
-
-    candidate = Candidate(plan, own, twigs)
-    prove every other in best {
-      other.is_as_good_as(candidate) == is_as_good(other.plan, plan, branch, side)
-        and candidate.is_as_good_as(other) == is_as_good(plan, other.plan, branch, side)
-    } by {
-      // Whichever of the two is dropped below, the one that stays is as good.
-      candidates_compare_as_plans(other, candidate, branch, side)
-      candidates_compare_as_plans(candidate, other, branch, side)
-    }
-
-    // If this plan displaces another, it stands in for all that the other did, and for itself.
-    prove every kept in best, other: Plan {
-      if is_as_good(plan, kept.plan, branch, side)
-          and not stands_in_for(kept.plan, plan, branch, side)
-          and stands_in_for(kept.plan, other, branch, side) {
-        stands_in_for(plan, other, branch, side)
-      }
-    } by {
-      takes_over(plan, kept.plan, branch, side)
-    }
-
-    prove stands_in_for(plan, plan, branch, side)
-
-    if best.find_where(other => other.is_as_good_as(candidate)) is some(index) {
-      // One that's alike and saves a nest takes the other's place, and so its chance in a mix.
-      if candidate.is_as_good_as(best[index])
-          and saves_a_nest(plan, best[index].plan, branch, side) {
-        best[index] = candidate
-      }
-
-      continue
-    }
-
-    best.retain(other => not candidate.is_as_good_as(other))
-    best.push(candidate)
-  }
-
-  prove every index in 0..best.size { wastes_no_nest(best[index].plan, branch, side) } by {
-    needed_wastes_no_nest(best, index, branch, side)
-  }
-
-  best
-}
-
-// Lists the plans that don't give something up for nothing, with just one of any that are alike.
-pub fn sound_plans(branch: Branch, side: Side) -> List<Plan> {
-  claim result.size > 0 and every plan in result { plan.is_legal(branch, side) }
-  claim every plan in result { wastes_no_nest(plan, branch, side) }
-  claim every plan: Plan {
-    if plan.is_legal(branch, side) {
-      any sound in result { is_as_good(sound, plan, branch, side) }
-    }
-  }
-
-  candidates(branch, side).map(candidate => candidate.plan)
+// A nest is still there tomorrow just when its colony's plan keeps it, whatever the other one does.
+pub proof fn kept_nests_last(played: Dawn, side: Side, letter: Letter, nest: Door) {
+  require played.branch.door(letter) == nest and nest.owner == side and not is_home(letter)
+  claim keeps_nest(played.plan_of(side), played.branch, side, letter)
+    == (played.door_tomorrow(letter) is not none)
 }
 
 // A plan that's as good as the one that was played would have led by as much.

@@ -9,7 +9,7 @@ test "each sound plan is the first of those alike, unless that gives up a nest f
   side = each(Side.all)
   var rng = random.new(100 * level + each(0..3))
   night = any_night(level, edit rng)
-  sound = sound_plans(night, side)
+  sound = sound_plans(night, side).map(rated => rated.plan)
   groups = alike_plans(night, side).filter(alike => sound.any(plan => alike.has(plan)))
   expect groups.size == sound.size
   for index, plan in sound {

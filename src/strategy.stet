@@ -1,11 +1,12 @@
 // The computer's play. It works from the branch alone, which both colonies can see.
 //
-// It rehearses the night many times. In each rehearsal, each colony picks its best answer to all
-// that the other has played so far (this is fictitious play). How often a plan was picked becomes
-// its chance of being played, which approaches a mix that no reply can exploit.
+// It rehearses the night many times. In each rehearsal, each colony picks from its sound plans (see
+// compare.stet) the best answer to all that the other has played so far. This is fictitious play.
+// How often a plan was picked becomes its chance of being played, which approaches a mix that no
+// reply can exploit.
 import random
 import ./branch { Branch, Door, Letter, Side }
-import ./compare { Candidate, candidates, wastes_no_nest }
+import ./compare { RatedPlan, sound_plans, wastes_no_nest }
 import ./plan { Plan }
 
 const rehearsals = 2000
@@ -19,7 +20,7 @@ const whim = 4
 const min_tickets = rehearsals / 50
 
 // Returns how much more brood `ours` saves than `theirs`, when they're played on the same night.
-fn margin(ours: Candidate, theirs: Candidate, twigs: [(Letter, Door)]) -> Int {
+fn margin(ours: RatedPlan, theirs: RatedPlan, twigs: [(Letter, Door)]) -> Int {
   var lead = ours.brood_held - theirs.brood_held
   for index, (_, door) in twigs {
     lead += door.brood * (ours.strengths[index] - theirs.strengths[index]).sign()
@@ -28,18 +29,18 @@ fn margin(ours: Candidate, theirs: Candidate, twigs: [(Letter, Door)]) -> Int {
   lead
 }
 
-// `totals` has each candidate's margins, added up over the rehearsals so far.
+// `totals` has each sound plan's margins, added up over the rehearsals so far.
 fn best_answer(totals: [Int], rehearsal: Int, edit rng: random.Rng) -> Int {
   proved require totals.size > 0
 
   scores = totals.map(total => total + rng.below(whim * rehearsal))
-  scores.find_max_by(score => score) else panic("staying home is always a candidate")
+  scores.find_max_by(score => score) else panic("there's always a sound plan")
 }
 
-// Returns how many times each of our candidates was picked.
+// Returns how many times each of our sound plans was picked.
 fn rehearse(
-  ours: [Candidate],
-  theirs: [Candidate],
+  ours: [RatedPlan],
+  theirs: [RatedPlan],
   twigs: [(Letter, Door)],
   edit rng: random.Rng,
 ) -> List<Int> {
@@ -72,9 +73,9 @@ pub fn build_mix(branch: Branch, side: Side, edit rng: random.Rng) -> List<Choic
   claim every choice in result { wastes_no_nest(choice.plan, branch, side) }
   claim result.size > 0 and every choice in result { choice.tickets > 0 }
 
-  ours = candidates(branch, side)
-  picks = rehearse(ours, candidates(branch, side.other()), branch.owned_by(none), edit rng)
-  most = picks.max() else panic("staying home is always a candidate")
+  ours = sound_plans(branch, side)
+  picks = rehearse(ours, sound_plans(branch, side.other()), branch.owned_by(none), edit rng)
+  most = picks.max() else panic("there's always a sound plan")
   var mix = List<Choice>()
   for index, tickets in picks {
     if tickets >= min(min_tickets, most) { mix.push(Choice { plan: ours[index].plan, tickets }) }

@@ -25,8 +25,8 @@ fn uneven(level: Level) -> Branch {
 
 test "the computer scores each pair of plans as the dawn does" {
   night = uneven(each(1..=6))
-  players = candidates(night, :player)
-  for rival in candidates(night, :rival) {
+  players = sound_plans(night, :player)
+  for rival in sound_plans(night, :rival) {
     for player in players {
       expect margin(rival, player, night.owned_by(none))
         == lead(night, :rival, rival.plan, player.plan)
