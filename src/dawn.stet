@@ -51,6 +51,20 @@ pub spec fn Dawn.wins(self, side: Side, letter: Letter, door: Door) -> Bool {
     or is_better_fit(@plan_of(side), @plan_of(side.other()), letter)
 }
 
+// This checks `wins` itself, against the rule for doors in other words.
+pub proof fn doors_go_to_exact_fits(played: Dawn, side: Side, letter: Letter, door: Door) {
+  spec we_fill = played.plan_of(side).width_at(letter) == door.width
+  spec they_fill = played.plan_of(side.other()).width_at(letter) == door.width
+
+  // Nobody gets a door without filling it exactly, or gets one that the other colony owns.
+  claim if played.wins(side, letter, door) { we_fill and door.owner != side.other() }
+
+  // A colony that fills a door gets it if it's their own, or a twig that the others didn't fill.
+  claim if we_fill and (door.owner == side or (door.owner is none and not they_fill)) {
+    played.wins(side, letter, door)
+  }
+}
+
 pub fn Dawn.outcome(self, letter: Letter, door: Door) -> Outcome {
   claim every side: Side { (result.holder() == side) == @wins(side, letter, door) }
   claim match result {
@@ -60,21 +74,6 @@ pub fn Dawn.outcome(self, letter: Letter, door: Door) -> Outcome {
       door.owner is none and @fills(:player, letter, door) and @fills(:rival, letter, door)
     :unclaimed =>
       door.owner is none and not @fills(:player, letter, door) and not @fills(:rival, letter, door)
-  }
-
-  // Nobody gets a door without filling it exactly, or gets one that the other colony owns.
-  claim if result.holder() is some(side) {
-    @plan_of(side).width_at(letter) == door.width and door.owner != side.other()
-  }
-
-  // A colony that fills a door gets it if it's their own, or a twig that the others didn't fill.
-  claim every side: Side {
-    if @plan_of(side).width_at(letter) == door.width {
-      (if door.owner == side { result == :held(side) })
-        and (if door.owner is none and @plan_of(side.other()).width_at(letter) != door.width {
-          result == :taken(side)
-        })
-    }
   }
 
   if door.owner is some(side) {

@@ -130,89 +130,26 @@ pub data Report {
 // those that have no room for theirs.
 pub type NotReady = nobody_sent | no_room(homes: List<Letter>, waiting: Plan)
 
-// The plan that the player would have typed, to send everyone who is waiting home.
-spec fn Game.whole_plan(self) -> Plan { @draft.laid_over(staying_home(@branch.level, :player)) }
-
 // Plays the draft against the computer's plan, and moves on to the next dusk if there is one.
-// Soldiers that are still waiting stay home.
+// Soldiers that are still waiting stay home. The claims' terms are defined below.
 pub fn Game.play_night(edit self) -> Report {
   require not @is_over
 
-  claim succeeds
-    == (old @draft != Plan {} and (old self).whole_plan().is_legal(old @branch, :player))
+  // Any legal draft is played, and a refusal changes nothing.
+  claim succeeds == (old self).is_ready()
   claim if (old @draft).is_legal(old @branch, :player) { succeeds }
   claim if fails { identical(self, old self) }
-  claim if succeeds {
-    result.dawn == Dawn {
-      branch: old @branch,
-      player: (old self).whole_plan(),
-      rival: old @commitment.choice.plan,
-    }
-  }
 
-  // No soldier that the player placed is moved, and just the others are said to have stayed home.
-  claim if succeeds {
-    every soldier: Soldier {
-      if (old @draft).post_of(soldier) is some(letter) {
-        result.dawn.player.post_of(soldier) == letter
-          and result.stayed_home.post_of(soldier) is none
-      } else {
-        result.stayed_home.post_of(soldier) == result.dawn.player.post_of(soldier)
-      }
-    }
-  }
+  claim if succeeds { result.is_night_of(old self) }
+  claim if succeeds { result.has_legal_plans() }
+  claim if succeeds { result.moves_nobody_in(old @draft) }
+  claim if succeeds { result.adds_to(old @score) and @score == result.score }
 
-  claim if succeeds { result.dawn.player.is_legal(old @branch, :player) }
-  claim if succeeds { result.dawn.rival.is_legal(old @branch, :rival) }
-  claim if succeeds {
-    result.mix == old @commitment.mix and result.tickets == old @commitment.choice.tickets
-  }
-
-  // Every soldier that a colony has is at a doorway, and no head is too wide for its hole. One that
-  // it lacks is nowhere.
-  claim if succeeds {
-    every side: Side, soldier: Soldier {
-      if has_soldier(result.dawn.branch.level, side, soldier) {
-        result.dawn.plan_of(side).post_of(soldier) is some(letter)
-          and result.dawn.branch.door(letter) is some(door)
-          and soldier <= door.width
-      } else {
-        result.dawn.plan_of(side).post_of(soldier) is none
-      }
-    }
-  }
-
-  // Each colony gains just the brood behind the doors that it won, and the report agrees.
-  claim if succeeds {
-    @score.player == old @score.player + result.dawn.brood_won(:player)
-      and @score.rival == old @score.rival + result.dawn.brood_won(:rival)
-      and result.score == @score
-  }
-
-  // The game ends after five nights, and each of the others is followed by a fresh start.
-  claim if succeeds {
-    result.night == old @night and @is_over == (result.night == 5)
-  }
-
-  claim if succeeds and not @is_over {
-    @night == old @night + 1
-      and @seed == old @seed
-      and every soldier: Soldier { @draft.post_of(soldier) is none }
-  }
-
-  // The next night's plan is the one that was drawn at its dusk, and there's no second draw.
+  // The game ends after five nights. Each of the others is followed by just one dusk, so there's no
+  // second draw of the computer's plan.
+  claim if succeeds { @is_over == (old @night == 5) }
+  claim if succeeds and not @is_over { @starts_afresh_after(result) and @seed == old @seed }
   claim if succeeds and not @is_over { dusk.calls.size == 1 and dusk returned self }
-
-  // All that the dawn left is there the next night, and the only other doors are the new twigs.
-  claim if succeeds and not @is_over {
-    every letter: Letter {
-      if arrival_night(letter) == @night {
-        result.dawn.door_tomorrow(letter) is none
-      } else {
-        @branch.door(letter) == result.dawn.door_tomorrow(letter)
-      }
-    }
-  }
 
   if @draft == Plan {} { fail NotReady.nobody_sent }
   stayed_home = @draft.waiting_at_home(@branch.level)
@@ -222,8 +159,7 @@ pub fn Game.play_night(edit self) -> Report {
   prove crowded.is_empty() == whole.fits(@branch, :player)
   if not crowded.is_empty() { fail NotReady.no_room(crowded, stayed_home) }
 
-  @draft = whole
-  played = Dawn { branch: @branch, player: @draft, rival: @commitment.choice.plan }
+  played = Dawn { branch: @branch, player: whole, rival: @commitment.choice.plan }
   @score.player += played.brood_saved(:player)
   @score.rival += played.brood_saved(:rival)
   report = Report {
@@ -237,11 +173,67 @@ pub fn Game.play_night(edit self) -> Report {
 
   if @night == night_count {
     @is_over = true
+
+    // No dusk follows to clear the draft. Without this, a finished game would depend on whether the
+    // soldiers stayed home or were sent there, against `staying_home_is_like_being_sent`.
+    @draft = whole
   } else {
     self = dusk(@seed, @night + 1, played.next_branch(), @score)
   }
 
   report
+}
+
+// The plan that the player would have typed, to send everyone who is waiting home.
+spec fn Game.whole_plan(self) -> Plan { @draft.laid_over(staying_home(@branch.level, :player)) }
+
+// Somebody has been sent, and the homes have room for the rest.
+spec fn Game.is_ready(self) -> Bool {
+  @draft != Plan {} and @whole_plan().is_legal(@branch, :player)
+}
+
+// The game's night was played, with the player's whole plan and the one that was committed to.
+spec fn Report.is_night_of(self, game: Game) -> Bool {
+  @night == game.night
+    and @dawn
+      == Dawn { branch: game.branch, player: game.whole_plan(), rival: game.commitment.choice.plan }
+    and @mix == game.commitment.mix
+    and @tickets == game.commitment.choice.tickets
+}
+
+spec fn Report.has_legal_plans(self) -> Bool {
+  @dawn.player.is_legal(@dawn.branch, :player) and @dawn.rival.is_legal(@dawn.branch, :rival)
+}
+
+// No soldier that the draft placed is moved, and just the others are said to have stayed home.
+spec fn Report.moves_nobody_in(self, draft: Plan) -> Bool {
+  every soldier: Soldier {
+    if draft.post_of(soldier) is some(letter) {
+      @dawn.player.post_of(soldier) == letter and @stayed_home.post_of(soldier) is none
+    } else {
+      @stayed_home.post_of(soldier) == @dawn.player.post_of(soldier)
+    }
+  }
+}
+
+// Each colony gains just the brood behind the doors that it won.
+spec fn Report.adds_to(self, earlier: Score) -> Bool {
+  @score.player == earlier.player + @dawn.brood_won(:player)
+    and @score.rival == earlier.rival + @dawn.brood_won(:rival)
+}
+
+// It's the next night, and nobody has orders. All that the dawn left is there, and the only other
+// doors are the new twigs.
+spec fn Game.starts_afresh_after(self, report: Report) -> Bool {
+  @night == report.night + 1
+    and (every soldier: Soldier { @draft.post_of(soldier) is none })
+    and every letter: Letter {
+      if arrival_night(letter) == @night {
+        report.dawn.door_tomorrow(letter) is none
+      } else {
+        @branch.door(letter) == report.dawn.door_tomorrow(letter)
+      }
+    }
 }
 
 // A night in which soldiers stay home has the same report, and leaves the same game, as one in

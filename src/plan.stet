@@ -99,6 +99,19 @@ pub spec fn Plan.is_legal(self, branch: Branch, side: Side) -> Bool {
   }
 }
 
+// This checks `is_legal` itself. Every soldier that a colony has is at a doorway, and no head is
+// too wide for its hole. One that it lacks is nowhere.
+pub proof fn legal_plans_post_everyone(plan: Plan, branch: Branch, side: Side, soldier: Soldier) {
+  require plan.is_legal(branch, side)
+  claim if has_soldier(branch.level, side, soldier) {
+    plan.post_of(soldier) is some(letter)
+      and branch.door(letter) is some(door)
+      and soldier <= door.width
+  } else {
+    plan.post_of(soldier) is none
+  }
+}
+
 pub type Obstacle = no_such_door | other_colony | too_many | too_wide
 
 // Says why a waiting soldier can't join this doorway, or returns none if it can.
