@@ -44,7 +44,7 @@ fn play_night(edit game: Game) -> Report? {
     return none
   }
 
-  Console.print(view.dawn(report))
+  Console.print(view.dawn(report, coach.review(report)))
   report
 }
 

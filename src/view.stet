@@ -1,6 +1,6 @@
 // All that the player reads. Each function returns whole lines, without the last newline.
 import ./branch { Branch, Door, Letter, Night, Side, is_home, max_width, night_count }
-import ./coach
+import ./coach { Review }
 import ./dawn { Dawn, will_split }
 import ./game { NotReady, Report, Score }
 import ./level { Level, even_level, soldiers_of }
@@ -217,7 +217,7 @@ fn average(total: Int, count: Int) -> Text {
   "{if total < 0 and tenths > 0 { "-" } else { "+" }}{tenths / 10}.{tenths % 10}"
 }
 
-fn coach_text(review: coach.Review, report: Report) -> Text {
+fn coach_text(review: Review, report: Report) -> Text {
   tickets = total_tickets(report.mix)
   reply = plan_text(review.best_reply, report.dawn.branch)
   verdict = if review.own_lead == review.best_lead {
@@ -230,7 +230,7 @@ fn coach_text(review: coach.Review, report: Report) -> Text {
   "Against that whole mix, your plan's average lead was {own}.\n{verdict}"
 }
 
-pub fn dawn(report: Report) -> Text {
+pub fn dawn(report: Report, review: Review) -> Text {
   played = report.dawn
   var lines = List<Text>()
   if report.stayed_home != Plan {} {
@@ -254,7 +254,7 @@ pub fn dawn(report: Report) -> Text {
     "The rival had {report.mix.size.with_noun("plan", "plans")} in its mix, "
       + "and gave this one a chance of {chance(report.tickets, report)}."
   )
-  lines.push(coach_text(coach.review(report), report))
+  lines.push(coach_text(review, report))
   lines.join("\n")
 }
 

@@ -1,3 +1,4 @@
+import ./coach
 import ./helpers { branch_with, letter, plan_of }
 import ./strategy { Choice }
 
@@ -72,7 +73,10 @@ fn report_of(player: Str, rival: Str) -> Report {
   Report { night: 3, dawn: played, score: Score {}, mix: plans, tickets: 1 }
 }
 
-fn dawn_text(player: Str, rival: Str) -> Text { dawn(report_of(player, rival)) }
+fn dawn_text(player: Str, rival: Str) -> Text {
+  report = report_of(player, rival)
+  dawn(report, coach.review(report))
+}
 
 test "dawn shows both plans, the nests taken and the brood saved" {
   expect dawn_text("BFDFAD", "GYGEYF") == """
@@ -125,11 +129,11 @@ test "the coach compares leads before they're rounded" {
     mix: [Choice { plan: plan_of("XYZXYZ"), tickets: 2000 }],
   }
 
-  close = coach.Review { own_lead: 999, best_reply: plan_of("ABCABC"), best_lead: 1000 }
+  close = Review { own_lead: 999, best_reply: plan_of("ABCABC"), best_lead: 1000 }
   expect coach_text(close, report).ends_with("was +0.5.\nThe best reply was A14 B25 C36, at +0.5.")
 
   // Another plan with the same lead is no better.
-  expect coach_text(coach.Review { ..close, own_lead: 1000 }, report)
+  expect coach_text(Review { ..close, own_lead: 1000 }, report)
     .ends_with("was +0.5.\nNo plan would have done better.")
 }
 
