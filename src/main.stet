@@ -16,11 +16,24 @@ data Options {
 
 Options is cli.Cli { seed as "--seed N", level as "--level N" }
 
-// Any other line is read as orders.
-type Command = go | hint | clear | look | mix | help | quit
+// What the player asks for with one line.
+type Request = go | hint | clear | look | mix | help | orders(Text)
 
-// The coach speaks only of a night that has been played.
-claim before coach.review(report) { Game.play_night returned report }
+// Returns none if the player leaves, by quitting or by ending the input.
+fn read_request(edit input: io.Reader) -> Request? {
+  bytes = try input.read_line()
+  line = bytes.utf8_lossy().trim().lower_ascii()
+  match line {
+    "quit" => none
+    "go" => :go
+    "hint" => :hint
+    "clear" => :clear
+    "look" => :look
+    "mix" => :mix
+    "help" => :help
+    else => :orders(line)
+  }
+}
 
 fn show_draft(game: Game) { Console.print(view.draft(game.draft, game.branch)) }
 
@@ -37,6 +50,9 @@ fn give_orders(edit game: Game, line: Str) {
   show_draft(game)
 }
 
+// The coach speaks only of a night that has been played.
+claim before coach.review(report) { Game.play_night returned report }
+
 // Returns none if the night couldn't start.
 fn play_night(edit game: Game) -> Report? {
   report = game.play_night() catch reason {
@@ -48,37 +64,33 @@ fn play_night(edit game: Game) -> Report? {
   report
 }
 
-// At a terminal, the night would scroll the rules or the dawn away, so it waits for the next line.
-// Returns true if it's waiting.
-fn begin_night(game: Game) -> Bool {
-  waits = Terminal.is_terminal(:input) and Terminal.is_terminal(:output)
-  if waits { Console.print(view.wait_for(game.night)) } else { show_dusk(game) }
-  waits
+// Shows the night, and returns the player's first request in it, or none if the player leaves.
+fn begin_night(game: Game, edit input: io.Reader) -> Request? {
+  if not (Terminal.is_terminal(:input) and Terminal.is_terminal(:output)) {
+    show_dusk(game)
+    return read_request(edit input)
+  }
+
+  // At a terminal, the night would scroll the rules or the dawn away, so it waits for a line. A
+  // blank one only ends the wait.
+  Console.print(view.wait_for(game.night))
+  request = try read_request(edit input)
+  show_dusk(game)
+  if request == :orders("") { read_request(edit input) } else { request }
 }
 
-// Returns at the end of the game, or when the player quits or the input ends.
-fn play(edit game: Game, seed: u64) {
-  var input = io.stdin(), hint_rng = random.new(seed)
-  var last_night: Report? = none, is_waiting = begin_night(game)
-  while not game.is_over {
-    bytes = input.read_line() else return
-    line = bytes.utf8_lossy().trim().lower_ascii()
-    if is_waiting and Command.from_name(line) != :quit {
-      is_waiting = false
-      show_dusk(game)
-      if line.is_empty() { continue }
-    }
-
-    command = Command.from_name(line) else {
-      give_orders(edit game, line)
-      continue
-    }
-
-    match command {
-      :go => if play_night(edit game) is some(report) {
-        last_night = report
-        if not game.is_over { is_waiting = begin_night(game) }
-      }
+// Answers the player from dusk until the night is played. Returns none if the player leaves first.
+fn take_turn(
+  edit game: Game,
+  edit input: io.Reader,
+  edit hint_rng: random.Rng,
+  last_night: Report?,
+) -> Report? {
+  var request = try begin_night(game, edit input)
+  loop {
+    match request {
+      :orders(line) => give_orders(edit game, line)
+      :go => if play_night(edit game) is some(report) { return report }
       :hint => {
         game.take_hint(edit hint_rng)
         show_draft(game)
@@ -90,8 +102,18 @@ fn play(edit game: Game, seed: u64) {
       :look => show_dusk(game)
       :mix => Console.print(view.mix(last_night))
       :help => Console.print(view.help)
-      :quit => return
     }
+
+    request = try read_request(edit input)
+  }
+}
+
+// Returns at the end of the game, or when the player leaves.
+fn play(edit game: Game, seed: u64) {
+  var input = io.stdin(), hint_rng = random.new(seed), last_night: Report? = none
+  while not game.is_over {
+    report = take_turn(edit game, edit input, edit hint_rng, last_night) else return
+    last_night = report
   }
 }
 
