@@ -7,7 +7,8 @@
 // of RatedPlan has a spec function's name, that's its spec. The lemmas come last.
 import ./branch { Branch, Door, Letter, Side, is_home, letter_count }
 import ./dawn { Dawn, strength, will_split }
-import ./plan { Plan, legal_plans, staying_home_is_legal }
+import ./home { staying_home_is_legal }
+import ./plan { Plan, legal_plans }
 
 // The words
 

@@ -4,9 +4,10 @@ import random
 import ./branch { Branch, Letter, Night, Side, arrival_night, night_count }
 import ./compare { wastes_no_nest }
 import ./dawn { Dawn }
+import ./home { staying_home, waiting_at_home }
 import ./level { Level, has_soldier }
 import ./orders { Order }
-import ./plan { Plan, Soldier, staying_home }
+import ./plan { Plan, Soldier }
 import ./strategy { Choice }
 
 // The brood that each colony has saved.
@@ -152,7 +153,7 @@ pub fn Game.play_night(edit self) -> Report {
   claim if succeeds and not @is_over { dusk.calls.size == 1 and dusk returned self }
 
   if @draft == Plan {} { fail NotReady.nobody_sent }
-  stayed_home = @draft.waiting_at_home(@branch.level)
+  stayed_home = waiting_at_home(@draft, @branch.level)
   whole = @draft.laid_over(stayed_home)
   prove whole == @whole_plan()
   crowded = whole.crowded_doors(@branch)

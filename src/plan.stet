@@ -189,30 +189,6 @@ pub fn Plan.crowded_doors(self, branch: Branch) -> List<Letter> {
   crowded
 }
 
-// Where one of the player's soldiers stays if it has no orders.
-table usual_home(soldier: Soldier) -> Letter {
-  1 or 4 => 0
-  2 or 5 => 1
-  3 or 6 => 2
-}
-
-// Returns a plan that posts just the player's waiting soldiers, each at its usual home.
-pub fn Plan.waiting_at_home(self, level: Level) -> Plan {
-  claim every soldier: Soldier {
-    result.post_of(soldier)
-      == if @post_of(soldier) is none { home_post(level, :player, soldier) } else { none }
-  }
-
-  var at_home = Plan {}
-  for soldier in 1..soldier_count + 1 {
-    if has_soldier(level, :player, soldier) and @post_of(soldier) is none {
-      at_home = at_home.with_post(soldier, usual_home(soldier))
-    }
-  }
-
-  at_home
-}
-
 // The colony's soldiers that are at least this wide have posts, and no others do.
 spec fn Plan.posts_just_from(self, first: Int, level: Level, side: Side) -> Bool {
   every soldier: Soldier {
@@ -299,29 +275,4 @@ fn with_soldier_posted(plans: [Plan], branch: Branch, side: Side, soldier: Soldi
   }
 
   extended
-}
-
-// The homes are sent 1+4, 2+5 and 3+6, less any soldier that the colony lacks.
-spec fn home_post(level: Level, side: Side, soldier: Soldier) -> Letter? {
-  if not has_soldier(level, side, soldier) { return none }
-  (if side == :player { 0 } else { 23 }) + (soldier - 1) % 3
-}
-
-pub spec fn staying_home(level: Level, side: Side) -> Plan {
-  Plan {
-    posts: [
-      home_post(level, side, 1),
-      home_post(level, side, 2),
-      home_post(level, side, 3),
-      home_post(level, side, 4),
-      home_post(level, side, 5),
-      home_post(level, side, 6),
-    ],
-  }
-}
-
-// Whatever has happened on the branch, each colony can stay home.
-pub proof fn staying_home_is_legal(branch: Branch) {
-  claim staying_home(branch.level, :player).is_legal(branch, :player)
-  claim staying_home(branch.level, :rival).is_legal(branch, :rival)
 }

@@ -18,13 +18,6 @@ test "a soldier that the colony lacks is never waiting" {
   expect Plan {}.waiting(1, :rival) == [1, 3, 5, 6]
 }
 
-test "only the soldiers that are waiting are given their usual homes" {
-  expect Plan {}.waiting_at_home(5) == plan_of("ABCABC")
-  expect plan_of("D--D--").waiting_at_home(5) == plan_of("-BC-BC")
-  expect plan_of("D--D--").waiting_at_home(6) == plan_of("-BC-B-")
-  expect plan_of("BAACCB").waiting_at_home(5) == Plan {}
-}
-
 test "each obstacle" {
   expect Plan {}.obstacle(example(), :player, 4, letter('D')) is none
   expect Plan {}.obstacle(example(), :player, 5, letter('D')) == :too_wide
@@ -70,11 +63,4 @@ test "the legal plans are those that trying every assignment finds" {
   plans = legal_plans(branch_with([Door { width: 4, brood: 3 }, others_nest], level), side)
   expect plans.size == expected.size
   for posts in expected { expect plans.has(plan_of(posts)) }
-}
-
-test "staying home is always legal" {
-  expect legal_plans(Branch {}, :player).has(plan_of("ABCABC"))
-  expect legal_plans(Branch {}, :rival).has(plan_of("XYZXYZ"))
-  expect legal_plans(Branch { level: 6 }, :player).has(plan_of("ABCAB-"))
-  expect legal_plans(Branch { level: 1 }, :rival).has(plan_of("X-Z-YZ"))
 }
