@@ -3,6 +3,7 @@ import ./branch { Branch, Door, Letter, Side, letter_count }
 import ./level { Level, has_soldier }
 
 pub const soldier_count = 6
+const max_heads_per_door = 2
 
 // A soldier is known by the width of its head. A colony has at most one of each.
 pub type Soldier = Int where 1 <= it <= soldier_count
@@ -114,6 +115,34 @@ pub proof fn legal_plans_post_everyone(plan: Plan, branch: Branch, side: Side, s
 
 pub type Obstacle = no_such_door | other_colony | too_many | too_wide
 
+// The rule for room at a doorway. Says why these heads, and any soldier that's joining them, don't
+// all fit, or returns none if they do. Its spec is `fits_at`, which has its own copy of the limit.
+fn Heads.lack_of_room(self, door: Door, joining: Soldier? = none) -> Obstacle? {
+  most = if joining is none { max_heads_per_door } else { max_heads_per_door - 1 }
+  if @count > most { return :too_many }
+  if @width + (joining else 0) > door.width { return :too_wide }
+  none
+}
+
+// Says whether the doorway has room for all the heads that this plan puts there.
+pub fn Plan.has_room_at(self, branch: Branch, letter: Letter) -> Bool {
+  branch.door(letter) is some(door) and @heads_at(letter).lack_of_room(door) is none
+}
+
+// Lists the doorways where this plan puts more heads than there's room for.
+pub fn Plan.crowded_doors(self, branch: Branch) -> List<Letter> {
+  claim every letter: Letter {
+    result.has(letter) == (@count_at(letter) > 0 and not @has_room_at(branch, letter))
+  }
+
+  var crowded = List<Letter>()
+  for letter in 0..letter_count {
+    if @heads_at(letter).count > 0 and not @has_room_at(branch, letter) { crowded.push(letter) }
+  }
+
+  crowded
+}
+
 // Says why a waiting soldier can't join this doorway, or returns none if it can.
 pub fn Plan.obstacle(
   self,
@@ -131,9 +160,7 @@ pub fn Plan.obstacle(
 
   door = branch.door(letter) else return :no_such_door
   if not door.is_open_to(side) { return :other_colony }
-  heads = @heads_at(letter)
-  if heads.count >= 2 { return :too_many }
-  if heads.width + soldier > door.width { return :too_wide }
+  if @heads_at(letter).lack_of_room(door, joining: soldier) is some(reason) { return reason }
 
   // This doorway still fits, and no other gains a head. Saying so keeps the proof quick.
   spec joined = @with_post(soldier, letter)
@@ -167,26 +194,6 @@ pub fn Plan.laid_over(self, other: Plan) -> Plan {
   }
 
   combined
-}
-
-// Says whether the doorway has room for all the heads that this plan puts there.
-pub fn Plan.has_room_at(self, branch: Branch, letter: Letter) -> Bool {
-  heads = @heads_at(letter)
-  branch.door(letter) is some(door) and heads.count <= 2 and heads.width <= door.width
-}
-
-// Lists the doorways where this plan puts more heads than there's room for.
-pub fn Plan.crowded_doors(self, branch: Branch) -> List<Letter> {
-  claim every letter: Letter {
-    result.has(letter) == (@count_at(letter) > 0 and not @has_room_at(branch, letter))
-  }
-
-  var crowded = List<Letter>()
-  for letter in 0..letter_count {
-    if @heads_at(letter).count > 0 and not @has_room_at(branch, letter) { crowded.push(letter) }
-  }
-
-  crowded
 }
 
 // The colony's soldiers that are at least this wide have posts, and no others do.
