@@ -36,7 +36,6 @@
 - Case, spaces, commas and plus signs don't matter in a line of orders. A blank line shows the draft,
   and a line of spaces counts as blank, even at the wait.
 - A soldier that I lack is never waiting, and a line that names it is refused just as for soldier 7.
-- A line under each night's heading gives the level and both colonies' soldiers.
 - "Filled by" lists my fits for my doors and the twigs, and the rival's for its doors. Where the
   rival's fits for a twig differ from mine, they follow in brackets.
 - The coach's average lead uses each plan's exact chance, and not its rounded percent. It has a sign,
@@ -44,10 +43,7 @@
 - The coach says that no plan would have done better only if my lead is the highest before rounding.
   So a best reply can have the same figure as my plan.
 - Equal totals after the last night are a draw.
-- For variety, the computer and `hint` include plans that are nearly the best. So a perfect reply
-  gains about 0.4 brood a night on it, and now and then its plan is worse than another whatever I
-  play.
-- The line on playing again gives the seed, and the level unless it's 5. The computer's plan isn't
-  safe from a player who replays a seed, or searches for it.
+- The seed is printed only at the end, in the line on playing again, which adds the level unless
+  it's 5.
 - A bad seed, or a level that isn't 1 to 6, is refused with exit code 2. `quit` or the end of the
   input leaves the game with exit code 0. Nothing is saved.

@@ -45,13 +45,15 @@ test "each transcript is played word for word" with scenarios {
   })
 }
 
-test "seed 3 plays the README's example" with scenarios {
+const readme: [u8] = embed "../../README.md"
+
+test "the README's example prints what the README shows" with scenarios {
+  command = `printf 'f26\ngo\n' | tmp/main --seed 3 | sed -n '/^=== Night 1/,/^The best reply/p'`
+  expect readme.contains(command)
   with_tool(() => {
-    expect output_of("d14 f26 g5 a3\ngo\n", "--seed 3").contains("""
-      Empty    D twig  (14444)      (14444)        deadlock: nobody took it
-               E twig   -            -             nobody took it
-               F twig  (22666666)    -             You took it: +4
-               G twig  (55555.)      -             nobody took it
-      """)
+    lines = output_of("f26\ngo\n", "--seed 3").lines()
+    first = lines.find_where(line => line.starts_with("=== Night 1")) else panic("no night")
+    last = lines.find_where(line => line.starts_with("The best reply")) else panic("no reply")
+    expect readme.contains("```text\n{lines[first..last + 1].join("\n")}\n```")
   })
 }
