@@ -160,6 +160,7 @@ pub fn sound_plans(branch: Branch, side: Side) -> List<RatedPlan> {
   plans = legal_plans(branch, side)
   var sound = List<RatedPlan>()
   for done, plan in plans {
+    // The list has no plan to spare, and yet it has a stand-in for every plan so far.
     invariant are_all_needed(sound, branch, side)
     invariant every earlier in plans[..done] { has_stand_in(sound, earlier, branch, side) }
 
@@ -239,7 +240,6 @@ proof fn dropping_loses_nothing(sound: [RatedPlan], next: RatedPlan, branch: Bra
       and next.is_as_good(rated) == is_as_good(next.plan, rated.plan, branch, side)
   } by {
     ratings_compare_as_plans(rated, next, branch, side)
-    ratings_compare_as_plans(next, rated, branch, side)
   }
 
   // If it displaces another plan, it stands in for all that the other did, and for itself.
